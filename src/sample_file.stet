@@ -1,0 +1,115 @@
+// Reads a hole's samples from CSV.
+import csv
+import ./sample { Cm, Measure, Meters, Reading, Sample }
+
+const columns: [Str] = ["from_m", "to_m", "recovered_m", "hardness", "fractures", "copper"]
+
+pub type Problem =
+  | no_column(Text)
+  | no_samples
+  | bad_length(column: Text)
+  | bad_reading(Measure)
+  | upside_down
+  | too_much_recovered
+  | reading_without_core
+  | overlap(other_line: Size)
+
+pub data Invalid { line: Size, problem: Problem }
+
+pub Invalid is Shown {
+  fn text(self) -> LogLine {
+    reason: LogLine = match @problem {
+      :no_column(name) => "there's no column called {name}"
+      :no_samples => "there are no samples below the header"
+      :bad_length(column) => "{column} must be meters in whole centimeters, 0 or more, as in 12.35"
+      :bad_reading(measure) =>
+        "{measure.name} must be a number from 0 to 9e12, or blank if it wasn't measured"
+      :upside_down => "to_m must be deeper than from_m"
+      :too_much_recovered => "recovered_m is more than was drilled"
+      :reading_without_core => "no core was recovered, so the readings must be blank"
+      :overlap(other_line) => "this sample overlaps the one on line {other_line}"
+    }
+
+    "line {@line}: {reason}"
+  }
+}
+
+type Row { line: Size, sample: Sample }
+
+// Returns the samples from the top down. A gap between rows becomes a sample of lost core.
+pub fn parse(text: Str) -> List<Sample> {
+  claim if succeeds { result.size > 0 and sample.is_unbroken(result) }
+
+  rows = read_rows(text).sorted_by(row => row.sample.top)
+  first = rows.first() else fail Invalid { line: 1, problem: :no_samples }
+  var samples: List<Sample> = [first.sample]
+  for at in 1..rows.size {
+    row = rows[at]
+    reached = samples[samples.size - 1].bottom
+    if row.sample.top < reached {
+      fail Invalid { line: row.line, problem: :overlap(rows[at - 1].line) }
+    }
+
+    if row.sample.top > reached {
+      samples.push(Sample { top: reached, bottom: row.sample.top, recovered: 0 })
+    }
+
+    samples.push(row.sample)
+  }
+
+  samples
+}
+
+fn read_rows(text: Str) -> List<Row> {
+  var reader = csv.named_reader(text, ','), rows = List<Row>()
+  reader.rename_columns(name => name.trim().lower_ascii())
+  for name in columns {
+    if not reader.names.has(name) { fail Invalid { line: 1, problem: :no_column(name) } }
+  }
+
+  while reader.next() {
+    // A spreadsheet writes an empty row as a line of commas.
+    if reader.row.all(text_in_cell => text_in_cell.is_blank()) { continue }
+    found = read_sample(reader) catch problem { fail Invalid { line: reader.line, problem } }
+    rows.push(Row { line: reader.line, sample: found })
+  }
+
+  rows
+}
+
+fn read_sample(reader: csv.Reader) -> Sample {
+  top = read_length(reader, "from_m")
+  bottom = read_length(reader, "to_m")
+  recovered = read_length(reader, "recovered_m")
+  hardness = read_reading(reader, :hardness)
+  fractures = read_reading(reader, :fractures)
+  copper = read_reading(reader, :copper)
+
+  if bottom <= top { fail Problem.upside_down }
+  if recovered > bottom - top { fail Problem.too_much_recovered }
+  has_reading = hardness is not none or fractures is not none or copper is not none
+  if recovered == 0 and has_reading { fail Problem.reading_without_core }
+  Sample { top, bottom, recovered, hardness, fractures, copper }
+}
+
+fn read_length(reader: csv.Reader, column: Str) -> Cm {
+  length = Meters.read(cell(reader, column)) else fail Problem.bad_length(column)
+  Cm.of(length.units) else fail Problem.bad_length(column)
+}
+
+fn read_reading(reader: csv.Reader, measure: Measure) -> Reading? {
+  text = cell(reader, measure.name)
+  if text.is_empty() { return none }
+
+  // Labs write codes such as -99 for "not measured", which mustn't get into an average.
+  if text.starts_with("-") { fail Problem.bad_reading(measure) }
+  reading = (Reading.read(text) else read_rounded(text)) else fail Problem.bad_reading(measure)
+  reading
+}
+
+// For a number with more places than a Reading has, as when a spreadsheet has divided by 3.
+fn read_rounded(text: Str) -> Reading? { Reading.from_float(try text.to_float(), :half_even) }
+
+fn cell(reader: csv.Reader, column: Str) -> Str {
+  (reader.get(column) else panic("the header has every column")).trim()
+}

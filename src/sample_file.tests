@@ -1,0 +1,69 @@
+const header = "from_m,to_m,recovered_m,hardness,fractures,copper\n"
+
+fn problem_in(rows: Str) -> Problem? {
+  _ = parse(header + rows) catch Invalid(invalid) { return invalid.problem }
+  none
+}
+
+test "depths become centimeters, and a blank reading isn't a zero" {
+  expect parse(header + "1.1,2.350,1.2,54.5,0,\n")
+    == [Sample { top: 110, bottom: 235, recovered: 120, hardness: 54.5, fractures: 0.0 }]
+}
+
+test "rows may be in any order, and a gap between them is lost core" {
+  expect parse(header + "3,4,1,,,2\n0,1,1,,,1\n") == [
+    Sample { top: 0, bottom: 100, recovered: 100, copper: 1.0 },
+    Sample { top: 100, bottom: 300, recovered: 0 },
+    Sample { top: 300, bottom: 400, recovered: 100, copper: 2.0 },
+  ]
+}
+
+test "a spreadsheet's export is read" {
+  text = "\u{feff}Note,Copper, From_m,To_m,Recovered_m,Hardness,Fractures\r\n"
+    + "\"grey, wet\",5E-04, 0 ,3,3,40,0.666666666667\r\n,,,,,,\r\n"
+  expect parse(text) == [
+    Sample {
+      top: 0,
+      bottom: 300,
+      recovered: 300,
+      hardness: 40.0,
+      fractures: 0.666667,
+      copper: 0.0005,
+    },
+  ]
+}
+
+test "a depth has to be in whole centimeters" {
+  depth = each("1.005", "-1", "", "deep", "99999999999999999999")
+  expect problem_in("0,{depth},1,1,1,1") == :bad_length("to_m")
+}
+
+test "a lab's code isn't taken for a reading" {
+  code = each("-99", "-0.0000001", "<0.01", "NaN", "inf", "n/a", "1e13")
+  expect problem_in("0,1,1,1,1,{code}") == :bad_reading(:copper)
+}
+
+test "an impossible sample is refused" {
+  expect problem_in("1,1,0,,,") == :upside_down
+  expect problem_in("2,1,0,,,") == :upside_down
+  expect problem_in("0,1,1.01,1,1,1") == :too_much_recovered
+  expect problem_in("0,1,0,0,0,0") == :reading_without_core
+}
+
+test "an overlap names both lines" {
+  expect parse(header + "0,2,2,1,1,1\n5,6,1,1,1,1\n1.99,3,1,1,1,1\n") fails Invalid {
+    line: 4,
+    problem: :overlap(2),
+  }
+}
+
+test "a file needs every column, and a sample" {
+  expect parse("from_m,to_m\n0,1\n") fails Invalid { problem: :no_column("recovered_m"), .. }
+  expect problem_in("") == :no_samples
+}
+
+test "a damaged file is read or refused, without a panic" (position: u8, byte: u8) {
+  var bytes = concat([header, "0,1.5,1.4,50,3,0.25\n2,3,0,,,\n3,4,1,20,9,1.5\n"])
+  bytes[Int(position) % bytes.size] = byte
+  _ = parse(bytes.utf8_lossy()) catch _ { return }
+}
