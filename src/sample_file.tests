@@ -1,4 +1,4 @@
-const header = "from_m,to_m,recovered_m,hardness,fractures,copper\n"
+import ./helpers { header }
 
 fn problem_in(rows: Str) -> Problem? {
   _ = parse(header + rows) catch Invalid(invalid) { return invalid.problem }
