@@ -7,6 +7,10 @@ import ./sample { Cm, Measure, Reading, Sample }
 // The samples between two edges.
 pub data Span { start: Size, end: Size } where start < end
 
+pub fn Span.above(self, edge: Size) -> Span { Span { start: @start, end: edge } }
+
+pub fn Span.below(self, edge: Size) -> Span { Span { start: edge, end: @end } }
+
 // Readings of one measure, added up. `length` is the length of the samples that have a reading, and
 // `weighted` is the sum of each reading times its sample's length.
 pub data Total { length: Int = 0, weighted: i128 = 0 }
