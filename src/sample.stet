@@ -45,3 +45,10 @@ pub fn Sample.reading(self, measure: Measure) -> Reading? {
 pub spec fn is_unbroken(samples: [Sample]) -> Bool {
   every at in 1..samples.size { samples[at - 1].bottom == samples[at].top }
 }
+
+pub proof fn goes_down(samples: [Sample], upper: Int, lower: Int) {
+  require is_unbroken(samples) and 0 <= upper <= lower < samples.size
+  claim samples[upper].top <= samples[lower].top and samples[upper].bottom <= samples[lower].bottom
+
+  if upper < lower { goes_down(samples, upper, lower - 1) }
+}
