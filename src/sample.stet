@@ -9,7 +9,8 @@ pub type Meters = Decimal(2)
 pub fn meters(length: Cm) -> Meters { Meters.units(length) }
 
 // A measurement, in whatever unit the engineer uses for it.
-pub type Reading = Decimal(6)
+pub type Reading = Millionths where it.units >= 0
+pub type Millionths = Decimal(6)
 
 // `places` is how many decimal places are shown.
 pub table Measure | title: Str  | places: Int {

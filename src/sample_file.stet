@@ -1,6 +1,6 @@
 // Reads a hole's samples from CSV.
 import csv
-import ./sample { Cm, Measure, Meters, Reading, Sample }
+import ./sample { Cm, Measure, Meters, Millionths, Reading, Sample }
 
 const columns: [Str] = ["from_m", "to_m", "recovered_m", "hardness", "fractures", "copper"]
 
@@ -103,12 +103,12 @@ fn read_reading(reader: csv.Reader, measure: Measure) -> Reading? {
 
   // Labs write codes such as -99 for "not measured", which mustn't get into an average.
   if text.starts_with("-") { fail Problem.bad_reading(measure) }
-  reading = (Reading.read(text) else read_rounded(text)) else fail Problem.bad_reading(measure)
+  reading = (Millionths.read(text) else read_rounded(text)) else fail Problem.bad_reading(measure)
   reading
 }
 
 // For a number with more places than a Reading has, as when a spreadsheet has divided by 3.
-fn read_rounded(text: Str) -> Reading? { Reading.from_float(try text.to_float(), :half_even) }
+fn read_rounded(text: Str) -> Millionths? { Millionths.from_float(try text.to_float(), :half_even) }
 
 fn cell(reader: csv.Reader, column: Str) -> Str {
   (reader.get(column) else panic("the header has every column")).trim()

@@ -1,0 +1,51 @@
+// The finished log, and how its numbers are written.
+import unicode
+import ./core { Core, Span }
+import ./sample { Measure, Reading, meters }
+import ./zoning { Zoning }
+
+pub const headings: List<Text> = ["Zone", "From m", "To m", "Length m", "Recovered m", "%"]
+  + Measure.all.map(measure => "{measure.title}")
+
+// One row of the log, with a cell for each of `headings`.
+pub fn cells(name: Str, hole: Core, span: Span) -> List<Text> {
+  extent: List<Text> = [
+    name,
+    "{meters(hole.depth(span.start))}",
+    "{meters(hole.depth(span.end))}",
+    "{meters(hole.thickness(span))}",
+    "{meters(hole.recovered(span))}",
+    recovery_percent(hole, span),
+  ]
+  extent + Measure.all.map(measure => reading_text(hole.average(span, measure), measure))
+}
+
+// A row for each zone, and one for the whole hole.
+pub fn as_table(zoning: Zoning) -> Text {
+  var rows: List<List<Text>> = [headings]
+  for at, zone in zoning.zones() { rows.push(cells("{at + 1}", zoning.hole, zone)) }
+  rows.push(cells("Hole", zoning.hole, zoning.hole.whole()))
+  unicode.format_table(rows, List.filled(headings.size, unicode.Align.right))
+}
+
+// It's rounded down, so that 100.0 means that nothing was lost.
+pub fn recovery_percent(hole: Core, span: Span) -> Text {
+  tenths = Int(i128(hole.recovered(span)) * 1000 / hole.thickness(span))
+  "{tenths / 10}.{tenths % 10}"
+}
+
+// A trace that would round to zero is written in full.
+pub fn reading_text(reading: Reading?, measure: Measure) -> Text {
+  value = reading else return "-"
+  rounded = value.units.mul_div(1, 10.pow(sample.Millionths.places - measure.places), :half_up)
+    else panic("dividing doesn't make it larger")
+  if rounded == 0 and value.units != 0 { return value.text().without_trailing_zeros() }
+  one = 10.pow(measure.places)
+  "{rounded / one}.{(rounded % one).zero_pad(measure.places)}"
+}
+
+pub fn depth_text(hole: Core, edge: Size) -> Text { "{meters(hole.depth(edge))} m" }
+
+pub fn span_text(hole: Core, span: Span) -> Text {
+  "{meters(hole.depth(span.start))}–{meters(hole.depth(span.end))}"
+}

@@ -1,0 +1,31 @@
+import ./helpers { core_from }
+
+fn three_zones() -> Zoning {
+  rows = "1,4,3,10,1,0.5\n4,5,0.5,50,5,\n7,10,2,80,0,\n"
+  var zoning = Zoning.new(core_from(rows), 200)
+  zoning.accept(3)
+  zoning.refuse(1)
+  zoning.accept(2)
+  zoning
+}
+
+test "the log lists each zone with its averages and recovery" {
+  expect as_table(three_zones()).lines() == [
+    "Zone  From m   To m  Length m  Recovered m     %  Hardness  Fractures  Copper",
+    "   1    1.00   5.00      4.00         3.50  87.5      20.0        2.0   0.500",
+    "   2    5.00   7.00      2.00         0.00   0.0         -          -       -",
+    "   3    7.00  10.00      3.00         2.00  66.6      80.0        0.0       -",
+    "Hole    1.00  10.00      9.00         5.50  61.1      45.7        1.1   0.500",
+  ]
+}
+
+test "a lost centimeter isn't rounded away" {
+  hole = core_from("0,100,99.99,1,1,1\n")
+  expect recovery_percent(hole, hole.whole()) == "99.9"
+}
+
+test "a reading is rounded half up, but never to zero" {
+  expect reading_text(9.95, :hardness) == "10.0" and reading_text(9.949999, :hardness) == "9.9"
+  expect reading_text(0.0004, :copper) == "0.0004" and reading_text(0.0, :copper) == "0.000"
+  expect reading_text(Reading.units(Int.max_value()), :copper) == "9223372036854.776"
+}
