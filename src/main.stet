@@ -1,21 +1,77 @@
 // rocklog FILE
 //
-// Divides a drill core into zones of like rock.
+// Divides a drill core into zones of like rock, and prints their log.
 import cli
 import io
+import screen_io { ScreenIo }
+import terminal
+import extra/term_ui as ui
+import ./app { App }
+import ./core { Core }
+import ./report
+import ./review { Review }
+import ./sample { Meters, meters }
 import ./sample_file
+import ./view
+import ./zoning { Zoning }
 
-// Reads the samples in FILE.
-data Options { file: cli.File }
+// Proposes boundaries along a drill core for you to accept, shift or refuse, and prints the log.
+// FILE is a CSV with the columns from_m, to_m, recovered_m, hardness, fractures and copper.
+data Options {
+  file: cli.File,
+  min_thickness: Thickness = 2.00,  // the thinnest that a zone may be
+}
 
-Options is cli.Cli { file as "FILE" }
+type Thickness = Meters where it.units > 0, "must be at least 0.01"
+
+Options is cli.Cli { file as "FILE", min_thickness as "-m --min-thickness METERS" }
+
+// How long the program has to finish after a signal such as SIGTERM.
+const time_to_stop = 5s
+
+type Failure { message: LogLine }
+
+fn load(options: Options) -> Zoning {
+  samples = sample_file.parse(io.read_text(options.file.path())) catch e {
+    fail Failure { message: "{e}" }
+  }
+
+  Zoning.new(Core.new(samples), options.min_thickness.units) catch short {
+    fail Failure {
+      message: "the hole is {meters(short.length)} m long, which is less than --min-thickness",
+    }
+  }
+}
+
+fn run_on_screen(edit state: App) -> ui.Ending {
+  (ending, received) = terminal.full_screen(time_to_stop, screen => with ScreenIo = screen.io() {
+    options = ui.Options { uses_mouse: false }
+    ui.run(edit state, options, (edit draft, edit provider) => with ui.View = edit provider {
+      view.show(edit draft)
+    })
+  }) catch e {
+    fail Failure { message: "can't use the terminal: {e}" }
+  }
+
+  // This takes effect when main returns.
+  if received is some(signal) { Signals.exit_with_signal(signal) }
+  ending
+}
+
+fn run(options: Options) -> ui.Ending {
+  var state = App { review: Review.new(load(options)) }
+  ending = run_on_screen(edit state)
+
+  // The log is printed however the review ended, so that Ctrl-C doesn't lose her decisions.
+  Console.print(report.as_table(state.review.zoning).trim_end())
+  ending
+}
 
 fn main() -> u8 {
   options = cli.read<Options>("rocklog") catch e { return cli.report(e) }
-  samples = sample_file.parse(io.read_text(options.file.path())) catch e {
-    return io.report(1, "rocklog: {e}")
+  ending = run(options) catch failure { return io.report(1, "rocklog: {failure.message}") }
+  match ending {
+    :quit => 0
+    :interrupted => 130  // as a shell reports Ctrl-C
   }
-
-  Console.print(samples.size.with_noun("sample", "samples"))
-  0
 }

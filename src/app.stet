@@ -1,0 +1,56 @@
+// The state of the interface, and what the engineer can do to it.
+import ./report { depth_text }
+import ./review { Direction, Review }
+import ./sample { meters }
+
+pub data App {
+  review: Review,
+  notice: Text = "",  // What the last key did.
+  wants_log: Bool = false,
+  selected_zone: Size = 0,
+}
+
+pub fn App.accept(edit self) {
+  proposal = @review.current() else return
+  @review.accept()
+  @notice = "Accepted {@depth(proposal.edge)}."
+}
+
+pub fn App.refuse(edit self) {
+  proposal = @review.queue.first() else return
+  @review.refuse()
+  @notice = "Refused {@depth(proposal.edge)}."
+}
+
+pub fn App.shift(edit self, direction: Direction) {
+  @notice.clear()
+  @review.move(direction) catch obstacle {
+    @notice = match obstacle {
+      :no_proposal => "There's no boundary to shift."
+      :too_thin => "That would make a zone thinner than {meters(@review.zoning.min_thickness)} m."
+      :end_of_stretch => "That's the end of this stretch."
+    }
+  }
+}
+
+pub fn App.undo(edit self) {
+  if @review.undo() is some(decision) {
+    @notice = "{@depth(decision.edge)} is no longer {decision.verdict.name}."
+    @wants_log = false
+  } else {
+    @notice = "There's nothing to undo."
+  }
+}
+
+pub fn App.toggle_log(edit self) {
+  @notice.clear()
+  @wants_log = not @wants_log
+}
+
+// A slip of one key shouldn't end a review that's half done, so this shows the log first.
+pub fn App.ask_to_finish(edit self) {
+  @wants_log = true
+  @notice = "Press q again to finish with these zones."
+}
+
+fn App.depth(self, edge: Size) -> Text { depth_text(@review.zoning.hole, edge) }

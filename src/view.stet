@@ -1,0 +1,101 @@
+// What the screen shows, and what each key does.
+import extra/term_ui as ui
+import extra/tui { Style }
+import ./app { App }
+import ./contrast { Proposal, Strength }
+import ./report { depth_text, span_text }
+import ./review { Review }
+import ./sample { meters }
+import ./zoning { Zoning }
+
+pub fn show(edit state: App) {
+  ui.label(title(state.review.zoning), style: Style { reverse: true })
+  if not state.wants_log and state.review.current() is some(proposal) {
+    proposal_page(edit state, proposal)
+  } else {
+    log_page(edit state)
+  }
+
+  if ui.is_pressed(:char('u'), help: "undo") { state.undo() }
+  ui.label(state.notice, style: Style { bold: true })
+  ui.key_help()
+}
+
+fn title(current: Zoning) -> Text {
+  zones = current.zones().size.with_noun("zone", "zones")
+  extent = span_text(current.hole, current.hole.whole())
+  " Where the Rock Changes   {extent} m   {zones}   minimum {meters(current.min_thickness)} m"
+}
+
+fn proposal_page(edit state: App, proposal: Proposal) {
+  ui.label(question(state.review, proposal))
+  ui.spacer()
+  ui.label(queue_text(state.review))
+
+  if ui.is_pressed(:char('a'), help: "accept") { state.accept() }
+  if ui.is_pressed(:char('r'), help: "refuse") { state.refuse() }
+  if ui.is_pressed(:up, help: "shift") { state.shift(:up) }
+  if ui.is_pressed(:down, help: "shift") { state.shift(:down) }
+  if ui.is_pressed(:char('l'), help: "log") { state.toggle_log() }
+  if ui.is_pressed(:char('q'), help: "finish") { state.ask_to_finish() }
+}
+
+fn question(current: Review, proposal: Proposal) -> Text {
+  depth = depth_text(current.zoning.hole, proposal.edge)
+  text = "Boundary at {depth}?  Strength {percent(proposal.strength)}"
+  if current.shift == 0 { return text }
+  direction = if current.shift < 0 { "up" } else { "down" }
+  "{text}, shifted {current.shift.abs().with_noun("sample", "samples")} {direction}"
+}
+
+// More than fit on a line, which ends in an ellipsis where it's cut.
+const proposals_listed = 40
+
+fn queue_text(current: Review) -> Text {
+  waiting = current.queue[1..]
+  if waiting.is_empty() {
+    return "No others are waiting, but deciding this one may bring more."
+  }
+
+  listed = waiting.first_items(proposals_listed).map(proposal => {
+    "{depth_text(current.zoning.hole, proposal.edge)} ({percent(proposal.strength)})"
+  })
+
+  "{waiting.size} waiting: {listed.join(", ")}"
+}
+
+fn percent(strength: Strength) -> Text {
+  share = 100.0 * F64(strength) / F64(contrast.full_strength)
+  if share < 0.1 { "<0.1%" } else { "{share.to_fixed(1)}%" }
+}
+
+fn log_page(edit state: App) {
+  hole = state.review.zoning.hole
+  zones = state.review.zoning.zones()
+  waiting = state.review.queue.size
+  heading = if waiting == 0 {
+    "Finished log: no proposals are left"
+  } else {
+    "Log so far: {waiting.with_noun("proposal", "proposals")} waiting"
+  }
+
+  columns = report.headings.map(text => ui.TableColumn { title: text, width: :fit, align: :right })
+  ui.panel(heading, () => {
+    state.selected_zone = ui.table_list(
+      "zones",
+      columns,
+      zones.size,
+      state.selected_zone,
+      (row, column) => {
+        ui.label(report.cells("{row + 1}", hole, zones[row])[column], align: :right)
+      },
+    )
+  })
+
+  if waiting > 0
+      and (ui.is_pressed(:char('l'), help: "back to the proposals") or ui.is_pressed(:escape)) {
+    state.toggle_log()
+  }
+
+  if ui.is_pressed(:char('q'), help: "finish") { ui.quit() }
+}

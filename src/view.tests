@@ -1,0 +1,78 @@
+// A Session runs the view with no terminal.
+import ./helpers { Pieces, core_from, core_of, hardness_rows }
+
+const up = "\x1b[A"
+const down = "\x1b[B"
+
+fn three_rocks() -> App {
+  rows = hardness_rows([10, 10, 10, 10, 90, 90, 90, 90, 80, 80, 80, 80])
+  App { review: Review.new(Zoning.new(core_from(rows), 200)) }
+}
+
+fn render(edit session: ui.Session, edit state: App) -> Text {
+  session.render((edit provider) => with ui.View = edit provider { show(edit state) }).text()
+}
+
+fn screen_after(keys: Str) -> Text {
+  var state = three_rocks(), session = ui.Session.new((80, 24))
+  session.send_keys(keys)
+  render(edit session, edit state)
+}
+
+test "accepting or refusing brings up the next strongest" {
+  expect screen_after("").contains("Boundary at 4.00 m?  Strength 98.7%")
+  (key, notice, zones) =
+    each(("a", "Accepted 4.00 m.", "2 zones"), ("r", "Refused 4.00 m.", "1 zone "))
+  screen = screen_after(key)
+  expect screen.contains(notice) and screen.contains(zones)
+  expect screen.contains("Boundary at 8.00 m?  Strength 1.3%")
+}
+
+test "the arrows shift by a sample, and say why they can't" {
+  expect screen_after(down).contains("Boundary at 5.00 m?  Strength 65.2%, shifted 1 sample down")
+  screen = screen_after(up.repeat(3))
+  expect screen.contains("Boundary at 2.00 m?") and screen.contains("thinner than 2.00 m")
+}
+
+test "the other proposals are listed" {
+  screen = screen_after("{down}a")
+  expect screen.contains("Accepted 5.00 m.") and screen.contains("1 waiting: 8.00 m (1.1%)")
+}
+
+test "the log appears when no proposals are left, and undo goes back" {
+  screen = screen_after("aaar")
+  expect screen.contains("Finished log")
+  expect screen.words().list().join(" ").contains("2 4.00 8.00 4.00 4.00 100.0 90.0 - -")
+  expect screen_after("aau").contains("Boundary at 8.00 m?")
+  expect screen_after("u").contains("nothing to undo")
+}
+
+test "nothing is decided while the log hides the proposal" {
+  expect screen_after("lar").contains("Log so far: 1 proposal waiting")
+  expect screen_after("lar{down}l") == screen_after("")
+}
+
+test "finishing early takes a second q" {
+  var state = three_rocks(), session = ui.Session.new((80, 24))
+  session.send_keys("q")
+  expect render(edit session, edit state).contains("Press q again") and not session.has_quit()
+  session.send_keys("q")
+  _ = render(edit session, edit state)
+  expect session.has_quit()
+}
+
+test "any core can be drawn at any size, after any keys" (
+  pieces: Pieces,
+  columns: u8,
+  rows: u8,
+  choices: List<u8>,
+) {
+  var state = App { review: Review.new(Zoning.new(core_of(pieces), 1)) }
+  var session = ui.Session.new((Int(columns), Int(rows)))
+  _ = render(edit session, edit state)
+  for choice in choices.first_items(20) {
+    events = session.active_events()
+    session.send_event(events[choice % events.size])
+    _ = render(edit session, edit state)
+  }
+}
