@@ -1,4 +1,5 @@
 // The state of the interface, and what the engineer can do to it.
+import ./chart { Zoom }
 import ./report { depth_text }
 import ./review { Direction, Review }
 import ./sample { meters }
@@ -6,6 +7,7 @@ import ./sample { meters }
 pub data App {
   review: Review,
   notice: Text = "",  // What the last key did.
+  zoom: Zoom = :samples,
   wants_log: Bool = false,
   selected_zone: Size = 0,
 }
@@ -39,6 +41,13 @@ pub fn App.undo(edit self) {
     @wants_log = false
   } else {
     @notice = "There's nothing to undo."
+  }
+}
+
+pub fn App.toggle_zoom(edit self) {
+  @zoom = match @zoom {
+    :samples => :stretch
+    :stretch => :samples
   }
 }
 

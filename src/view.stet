@@ -2,6 +2,7 @@
 import extra/term_ui as ui
 import extra/tui { Style }
 import ./app { App }
+import ./chart
 import ./contrast { Proposal, Strength }
 import ./report { depth_text, span_text }
 import ./review { Review }
@@ -28,14 +29,17 @@ fn title(current: Zoning) -> Text {
 }
 
 fn proposal_page(edit state: App, proposal: Proposal) {
-  ui.label(question(state.review, proposal))
-  ui.spacer()
+  caption = question(state.review, proposal)
+  ui.canvas(
+    (edit frame) => chart.draw(edit frame, state.review.zoning.hole, proposal, state.zoom, caption)
+  )
   ui.label(queue_text(state.review))
 
   if ui.is_pressed(:char('a'), help: "accept") { state.accept() }
   if ui.is_pressed(:char('r'), help: "refuse") { state.refuse() }
   if ui.is_pressed(:up, help: "shift") { state.shift(:up) }
   if ui.is_pressed(:down, help: "shift") { state.shift(:down) }
+  if ui.is_pressed(:char('z'), help: "zoom") { state.toggle_zoom() }
   if ui.is_pressed(:char('l'), help: "log") { state.toggle_log() }
   if ui.is_pressed(:char('q'), help: "finish") { state.ask_to_finish() }
 }
