@@ -4,6 +4,7 @@ import extra/tui { Style }
 import ./app { App }
 import ./chart
 import ./contrast { Proposal, Strength }
+import ./overview
 import ./report { depth_text, span_text }
 import ./review { Review }
 import ./sample { meters }
@@ -11,11 +12,12 @@ import ./zoning { Zoning }
 
 pub fn show(edit state: App) {
   ui.label(title(state.review.zoning), style: Style { reverse: true })
-  if not state.wants_log and state.review.current() is some(proposal) {
-    proposal_page(edit state, proposal)
-  } else {
-    log_page(edit state)
-  }
+  shown = if state.wants_log { none } else { state.review.current() }
+  ui.canvas(
+    height: :fixed(overview.height + 1),
+    (edit frame) => overview.draw(edit frame, state.review.zoning, shown),
+  )
+  if shown is some(proposal) { proposal_page(edit state, proposal) } else { log_page(edit state) }
 
   if ui.is_pressed(:char('u'), help: "undo") { state.undo() }
   ui.label(state.notice, style: Style { bold: true })
