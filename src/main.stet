@@ -20,11 +20,14 @@ import ./zoning { Zoning }
 data Options {
   file: cli.File,
   min_thickness: Thickness = 2.00,  // the thinnest that a zone may be
+  out: cli.File?,                   // also save the finished log as CSV, in a new file
 }
 
 type Thickness = Meters where it.units > 0, "must be at least 0.01"
 
-Options is cli.Cli { file as "FILE", min_thickness as "-m --min-thickness METERS" }
+Options is cli.Cli {
+  file as "FILE", min_thickness as "-m --min-thickness METERS", out as "-o --out LOG"
+}
 
 // How long the program has to finish after a signal such as SIGTERM.
 const time_to_stop = 5s
@@ -58,12 +61,28 @@ fn run_on_screen(edit state: App) -> ui.Ending {
   ending
 }
 
+// An earlier log is never replaced, and she should hear that before she has done the work.
+fn check_is_free(out: cli.File) {
+  is_taken = io.exists(out.path()) catch e { fail Failure { message: "can't save the log: {e}" } }
+  if is_taken {
+    fail Failure { message: "{out} already exists, so choose another --out" }
+  }
+}
+
 fn run(options: Options) -> ui.Ending {
   var state = App { review: Review.new(load(options)) }
+  if options.out is some(out) { check_is_free(out) }
   ending = run_on_screen(edit state)
 
-  // The log is printed however the review ended, so that Ctrl-C doesn't lose her decisions.
+  // The log is printed however the review ended, so that neither Ctrl-C nor a failed save loses her
+  // decisions.
   Console.print(report.as_table(state.review.zoning).trim_end())
+  if ending is :quit and options.out is some(out) {
+    io.save_new(out.path(), report.as_csv(state.review.zoning)) catch e {
+      fail Failure { message: "can't save the log, which is printed above: {e}" }
+    }
+  }
+
   ending
 }
 

@@ -71,3 +71,26 @@ test "it says so if there's no terminal" {
   Terminal.attached = false
   expect main() == 1 and has_logged("can't use the terminal")
 }
+
+test "--out saves a finished log, but not one that was interrupted" {
+  run_as_written()
+  Env.arguments = ["core.csv", "--out", "log.csv"]
+  Stdin.after(1s, "a\x03")
+  expect main() == 130 and not Fs.files.has("log.csv")
+  Stdin.after(1s, "aq")
+  expect main() == 0
+    and Fs.files["log.csv"].ends_with("2,2.00,6.00,4.00,4.00,100.0,50.000000,,\r\n")
+}
+
+test "an --out that's taken is refused before the review" {
+  Env.arguments = ["core.csv", "--out", "core.csv"]
+  expect main() == 1 and has_logged("already exists") and Stdout.out.is_empty()
+}
+
+test "a log that can't be saved is still printed" {
+  run_as_written()
+  Env.arguments = ["core.csv", "--out", "log.csv"]
+  Fs.free_bytes = 0
+  Stdin.after(1s, "aq")
+  expect main() == 1 and has_logged("can't save the log") and Stdout.out.contains(second_zone)
+}

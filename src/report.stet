@@ -1,4 +1,5 @@
 // The finished log, and how its numbers are written.
+import csv
 import unicode
 import ./core { Core, Span }
 import ./sample { Measure, Reading, meters }
@@ -9,7 +10,12 @@ pub const headings: List<Text> = ["Zone", "From m", "To m", "Length m", "Recover
 
 // One row of the log, with a cell for each of `headings`.
 pub fn cells(name: Str, hole: Core, span: Span) -> List<Text> {
-  extent: List<Text> = [
+  averages = Measure.all.map(measure => reading_text(hole.average(span, measure), measure))
+  extent(name, hole, span) + averages
+}
+
+fn extent(name: Str, hole: Core, span: Span) -> List<Text> {
+  [
     name,
     "{meters(hole.depth(span.start))}",
     "{meters(hole.depth(span.end))}",
@@ -17,7 +23,6 @@ pub fn cells(name: Str, hole: Core, span: Span) -> List<Text> {
     "{meters(hole.recovered(span))}",
     recovery_percent(hole, span),
   ]
-  extent + Measure.all.map(measure => reading_text(hole.average(span, measure), measure))
 }
 
 // A row for each zone, and one for the whole hole.
@@ -26,6 +31,19 @@ pub fn as_table(zoning: Zoning) -> Text {
   for at, zone in zoning.zones() { rows.push(cells("{at + 1}", zoning.hole, zone)) }
   rows.push(cells("Hole", zoning.hole, zoning.hole.whole()))
   unicode.format_table(rows, List.filled(headings.size, unicode.Align.right))
+}
+
+// A row for each zone. Averages have all their places, and one that's missing is blank.
+pub fn as_csv(zoning: Zoning) -> Text {
+  var out = csv.Writer.for_people(',')
+  names: List<Text> = ["zone", "from_m", "to_m", "length_m", "recovered_m", "recovered_percent"]
+  out.write_row(names + Measure.all.map(measure => "{measure.name}"))
+  for at, zone in zoning.zones() {
+    averages = Measure.all.map(measure => zoning.hole.average(zone, measure)?.text() else "")
+    out.write_row(extent("{at + 1}", zoning.hole, zone) + averages)
+  }
+
+  out.take_text()
 }
 
 // It's rounded down, so that 100.0 means that nothing was lost.

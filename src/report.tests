@@ -19,6 +19,15 @@ test "the log lists each zone with its averages and recovery" {
   ]
 }
 
+test "the CSV has the same zones, with blanks for what wasn't measured" {
+  expect as_csv(three_zones()).lines() == [
+    "zone,from_m,to_m,length_m,recovered_m,recovered_percent,hardness,fractures,copper",
+    "1,1.00,5.00,4.00,3.50,87.5,20.000000,2.000000,0.500000",
+    "2,5.00,7.00,2.00,0.00,0.0,,,",
+    "3,7.00,10.00,3.00,2.00,66.6,80.000000,0.000000,",
+  ]
+}
+
 test "a lost centimeter isn't rounded away" {
   hole = core_from("0,100,99.99,1,1,1\n")
   expect recovery_percent(hole, hole.whole()) == "99.9"
