@@ -119,7 +119,12 @@ pub fn Core.depth(self, edge: Size) -> Cm {
   if edge == 0 { @samples[0].top } else { @samples[edge - 1].bottom }
 }
 
-pub fn Core.thickness(self, span: Span) -> Cm { @depth(span.end) - @depth(span.start) }
+pub fn Core.thickness(self, span: Span) -> Cm {
+  require span.end <= @samples.size
+  claim result == @samples[span.end - 1].bottom - @samples[span.start].top
+
+  @depth(span.end) - @depth(span.start)
+}
 
 pub fn Core.recovered(self, span: Span) -> Cm {
   require span.end <= @samples.size
@@ -193,4 +198,19 @@ proof fn totals_add_up(samples: [Sample], edge: Size, measure: Measure) {
     == measured_length(samples[..edge], measure) + measured_length(samples[edge..], measure)
   claim weighted_sum(samples, measure)
     == weighted_sum(samples[..edge], measure) + weighted_sum(samples[edge..], measure)
+}
+
+// No zone is credited with more core than was drilled.
+pub proof fn recovery_is_within_thickness(hole: Core, span: Span) {
+  require span.end <= hole.samples.size
+  claim hole.recovered(span) <= hole.thickness(span)
+
+  recovery_bound(hole.samples[span.start..span.end])
+}
+
+proof fn recovery_bound(samples: [Sample]) {
+  require samples.size > 0 and sample.is_unbroken(samples)
+  claim samples.sum(one => one.recovered) <= samples[samples.size - 1].bottom - samples[0].top
+
+  if samples.size > 1 { recovery_bound(samples[..samples.size - 1]) }
 }

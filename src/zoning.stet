@@ -20,6 +20,7 @@ pub type Zoning {
       if @is_boundary(upper) and @is_boundary(lower) { @distance(upper, lower) >= @min_thickness }
     }
   }
+  claim every method { @hole == old @hole and @min_thickness == old @min_thickness }
 
 // The ends of the hole count as boundaries.
 pub spec fn Zoning.is_boundary(self, edge: Int) -> Bool {
