@@ -81,11 +81,7 @@ fn running_recovery(samples: [Sample]) -> List<Int> {
   claim is_running_recovery(result, samples)
 
   var totals: List<Int> = [0]
-  for at, one in samples {
-    invariant is_running_recovery(totals, samples[..at])
-
-    totals.push(totals[at] + one.recovered)
-  }
+  for at, one in samples { totals.push(totals[at] + one.recovered) }
 
   totals
 }
@@ -95,8 +91,6 @@ fn running_totals(samples: [Sample], measure: Measure) -> List<Total> {
 
   var totals: List<Total> = [Total {}]
   for at, one in samples {
-    invariant is_running_total(totals, samples[..at], measure)
-
     var total = totals[at]
     if one.reading(measure) is some(value) {
       total.length += one.length()

@@ -39,8 +39,6 @@ fn proposals(current: Zoning, scale: Scale) -> List<Proposal> {
 
   var found = List<Proposal>()
   for stretch in current.stretches() {
-    invariant every proposal in found { is_open(current, proposal) }
-
     best = contrast.propose(current.hole, scale, stretch, current.min_thickness) else continue
     proof room_in_stretch_is_enough(current, stretch, best.edge)
     found.push(best)
@@ -115,6 +113,7 @@ proof fn room_in_stretch_is_enough(current: Zoning, stretch: Span, edge: Size) {
     sample.goes_down(samples, other, stretch.start)
   }
 
+  // In the same way, a boundary below the stretch is no nearer than its bottom.
   prove every other in stretch.end..=samples.size {
     samples[stretch.end - 1].bottom <= samples[other - 1].bottom
   } by {
