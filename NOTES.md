@@ -13,3 +13,17 @@
 4. An average is weighted by sample length. Lost core and readings that weren't taken never count as zero.
 5. A zone's recovery is the core that really came up from it.
 6. I'm always offered the strongest boundary that's left, and never one that I refused.
+
+## Other rules
+- A stretch runs from one decision to the next, whether accepted or refused, and has at most one proposal. Its two sides are what's compared and drawn.
+- A proposal keeps the minimum thickness away from a refusal, as from a boundary. A shift may come closer to a refusal, but can't reach or pass it.
+- Refusing a shifted proposal refuses it at the depth where it was proposed.
+- A boundary is always between two samples. A gap between rows counts as one sample.
+- Of equally strong boundaries, the shallowest comes first. So a contact in lost core is proposed at the top of the loss.
+- A measure that has no readings on one side adds nothing to a boundary's strength, and one that never varies in the hole is left out. A boundary of no strength isn't proposed.
+- An average is rounded down to six places, which the CSV shows. Elsewhere it's rounded to the nearest tenth, or thousandth for copper, unless that would show a trace as zero.
+- A percentage of recovery is rounded down, so 100.0 means that nothing was lost.
+- Rows and columns may be in any order, column names in any case, and other columns are ignored. A reading is rounded to six places.
+- A file is refused, with the line, for overlapping rows, a part of a centimeter, more recovered than drilled, a reading where nothing was recovered, or a reading that's negative or not a number, such as a lab's -99 or <0.01.
+- A hole that's shorter than the minimum thickness is refused, and so is an `--out` file that already exists.
+- The exit code is 0 for a finished log, 1 for a problem with a file or the terminal, 2 for a wrong option and 130 after Ctrl-C.
