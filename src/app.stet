@@ -3,6 +3,7 @@ import ./chart { Zoom }
 import ./report { depth_text }
 import ./review { Direction, Review }
 import ./sample { meters }
+import ./zoning { Decision }
 
 pub data App {
   review: Review,
@@ -13,12 +14,23 @@ pub data App {
 }
 
 pub fn App.accept(edit self) {
+  // It accepts the boundary that's on the screen.
+  claim if (old @review).current() returns some(shown) {
+    @review.zoning.decisions
+      == old @review.zoning.decisions + [Decision { edge: shown.edge, verdict: :accepted }]
+  }
+
   proposal = @review.current() else return
   @review.accept()
   @notice = "Accepted {@depth(proposal.edge)}."
 }
 
 pub fn App.refuse(edit self) {
+  claim if (old @review.queue).first() is some(proposed) {
+    @review.zoning.decisions
+      == old @review.zoning.decisions + [Decision { edge: proposed.edge, verdict: :refused }]
+  }
+
   proposal = @review.queue.first() else return
   @review.refuse()
   @notice = "Refused {@depth(proposal.edge)}."

@@ -27,8 +27,13 @@ pub type Review {
     first.stretch.start < first.edge + @shift < first.stretch.end
       and @zoning.has_room(first.edge + @shift)
   }
+  claim every method {
+    @zoning.hole == old @zoning.hole and @zoning.min_thickness == old @zoning.min_thickness
+  }
 
 pub fn Review.new(take start: Zoning) -> Review {
+  claim result.zoning == old start and result.shift == 0
+
   scale = Scale.new(start.hole)
   Review { queue: proposals(start, scale), zoning: start, scale }
 }
@@ -55,6 +60,11 @@ spec fn is_open(current: Zoning, proposal: Proposal) -> Bool {
 
 // The proposal under review, as she has shifted it.
 pub fn Review.current(self) -> Proposal? {
+  claim (result is none) == @queue.is_empty()
+  claim if result is some(shown) {
+    shown.stretch == @queue[0].stretch and shown.edge == @queue[0].edge + @shift
+  }
+
   first = try @queue.first()
   edge = first.edge + @shift
   Proposal { ..first, edge, strength: contrast.strength(@zoning.hole, @scale, first.stretch, edge) }
@@ -64,6 +74,7 @@ pub fn Review.accept(edit self) {
   require not @queue.is_empty()
   spec edge = (old @queue)[0].edge + old @shift
   claim @zoning.decisions == old @zoning.decisions + [Decision { edge, verdict: :accepted }]
+  claim @shift == 0
 
   @zoning.accept(@queue[0].edge + @shift)
   (@queue, @shift) = (proposals(@zoning, @scale), 0)
@@ -75,6 +86,7 @@ pub fn Review.refuse(edit self) {
   require not @queue.is_empty()
   spec edge = (old @queue)[0].edge
   claim @zoning.decisions == old @zoning.decisions + [Decision { edge, verdict: :refused }]
+  claim @shift == 0
 
   @zoning.refuse(@queue[0].edge)
   (@queue, @shift) = (proposals(@zoning, @scale), 0)
@@ -84,6 +96,8 @@ pub fn Review.refuse(edit self) {
 pub fn Review.undo(edit self) -> Decision? {
   claim old @zoning.decisions
     == if result is some(last) { @zoning.decisions + [last] } else { @zoning.decisions }
+  claim (result is none) == (old @zoning.decisions).is_empty()
+  claim @shift == 0
 
   undone = @zoning.undo()
   (@queue, @shift) = (proposals(@zoning, @scale), 0)
@@ -94,6 +108,20 @@ pub fn Review.undo(edit self) -> Decision? {
 pub fn Review.move(edit self, direction: Direction) {
   claim @zoning == old @zoning and @queue == old @queue
   claim @shift == old @shift + if succeeds { direction.step } else { 0 }
+
+  // A shift only fails for one of these reasons, and gives the right one.
+  claim if (old @queue).first() is some(proposal) {
+    target = proposal.edge + old @shift + direction.step
+    if target == proposal.stretch.start or target == proposal.stretch.end {
+      fails :end_of_stretch
+    } else if @zoning.has_room(target) {
+      succeeds
+    } else {
+      fails :too_thin
+    }
+  } else {
+    fails :no_proposal
+  }
 
   first = @queue.first() else fail Obstacle.no_proposal
   edge = first.edge + @shift + direction.step

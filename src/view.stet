@@ -11,6 +11,31 @@ import ./sample { meters }
 import ./zoning { Zoning }
 
 pub fn show(edit state: App) {
+  claim state.review.zoning.hole == old state.review.zoning.hole
+  claim state.review.zoning.min_thickness == old state.review.zoning.min_thickness
+
+  // Only her keys make a decision or take one back.
+  claim if state.review.zoning.decisions != old state.review.zoning.decisions {
+    App.accept called or App.refuse called or App.undo called
+  }
+
+  claim before App.accept(_) { last ui.is_pressed(key: :char('a')) returned true }
+  claim before App.refuse(_) { last ui.is_pressed(key: :char('r')) returned true }
+  claim before App.undo(_) { last ui.is_pressed(key: :char('u')) returned true }
+
+  // The boundary that's drawn is the one that `a` accepts.
+  claim before chart.draw(_, _, drawn, _, _) { (old state.review).current() == drawn }
+  claim before question(_, asked) { (old state.review).current() == asked }
+  claim before overview.draw(_, _, marked) {
+    marked is none or (old state.review).current() == marked
+  }
+
+  claim before App.accept(accepting) {
+    question called and identical(accepting.review, old state.review)
+  }
+
+  claim after ui.is_pressed(key, _, _) returned true { key != :char('a') or App.accept called }
+
   ui.label(title(state.review.zoning), style: Style { reverse: true })
   shown = if state.wants_log { none } else { state.review.current() }
   ui.canvas(

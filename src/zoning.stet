@@ -50,7 +50,9 @@ pub spec fn covers(spans: [Span], end: Int) -> Bool {
 pub fn Zoning.new(take hole: Core, min_thickness: Cm) -> Zoning {
   claim succeeds == ((old hole).thickness((old hole).whole()) >= min_thickness)
   claim if succeeds {
-    result.decisions.is_empty() and result.min_thickness == min_thickness
+    result.hole.samples == (old hole).samples
+      and result.decisions.is_empty()
+      and result.min_thickness == min_thickness
   }
 
   length = hole.thickness(hole.whole())
