@@ -84,6 +84,14 @@ pub fn propose(hole: Core, scale: Scale, stretch: Span, min_thickness: Cm) -> Pr
     }
   }
 
+  claim if result is some(found) {
+    every edge in stretch.start..found.edge {
+      if leaves_room(hole, stretch, edge, min_thickness) {
+        strength(hole, scale, stretch, edge) < found.strength
+      }
+    }
+  }
+
   var best: Proposal? = none
   for edge in stretch.start + 1..stretch.end {
     thinner = min(hole.thickness(stretch.above(edge)), hole.thickness(stretch.below(edge)))

@@ -22,7 +22,14 @@ pub type Review {
 }
   // No proposal is at a depth that has been decided, reaches across one, or makes a thin zone.
   claim every proposal in @queue { is_open(@zoning, proposal) }
-  claim every proposal in @queue { proposal.strength <= @queue[0].strength }
+  // The queue has the best boundary of every stretch, in order, and nothing else.
+  claim every proposal in @queue { is_genuine(proposal, @zoning, @scale) }
+  claim every stretch: Span {
+    if @zoning.is_stretch(stretch) { has_best_of(@queue, stretch, @zoning, @scale) }
+  }
+  claim is_in_order(@queue)
+  claim identical(@scale, Scale.new(@zoning.hole))
+  // A shift stays inside the stretch, and leaves the minimum thickness.
   claim if @queue.first() is some(first) {
     first.stretch.start < first.edge + @shift < first.stretch.end
       and @zoning.has_room(first.edge + @shift)
@@ -40,16 +47,66 @@ pub fn Review.new(take start: Zoning) -> Review {
 
 fn proposals(current: Zoning, scale: Scale) -> List<Proposal> {
   claim every proposal in result { is_open(current, proposal) }
-  claim every proposal in result { proposal.strength <= result[0].strength }
+  claim every proposal in result { is_genuine(proposal, current, scale) }
+  claim every stretch: Span {
+    if current.is_stretch(stretch) { has_best_of(result, stretch, current, scale) }
+  }
+
+  claim is_in_order(result)
 
   var found = List<Proposal>()
-  for stretch in current.stretches() {
+  stretches = current.stretches()
+  for at, stretch in stretches {
+    invariant every done in stretches[..at] { has_best_of(found, done, current, scale) }
+    invariant every proposal in found { at > 0 and proposal.stretch.end <= stretches[at - 1].end }
+    invariant every later in 0..found.size {
+      every earlier in 0..later { found[earlier].stretch.end <= found[later].stretch.start }
+    }
+
     best = contrast.propose(current.hole, scale, stretch, current.min_thickness) else continue
     proof room_in_stretch_is_enough(current, stretch, best.edge)
     found.push(best)
   }
 
-  found.sorted_by(proposal => -proposal.strength)
+  spec unsorted = found
+  queue = found.sorted_by(proposal => -proposal.strength)
+  prove every proposal in unsorted { queue.has(proposal) }
+  prove every stretch in stretches { has_best_of(queue, stretch, current, scale) }
+  queue
+}
+
+// The proposal could be made in one of her stretches, and has the strength that it says.
+spec fn is_genuine(proposal: Proposal, current: Zoning, scale: Scale) -> Bool {
+  current.is_stretch(proposal.stretch)
+    and contrast.leaves_room(current.hole, proposal.stretch, proposal.edge, current.min_thickness)
+    and proposal.strength > 0
+    and proposal.strength == contrast.strength(current.hole, scale, proposal.stretch, proposal.edge)
+}
+
+// If any boundary in the stretch has some strength, the queue has the best of them.
+spec fn has_best_of(queue: [Proposal], stretch: Span, current: Zoning, scale: Scale) -> Bool {
+  every edge in stretch.start..stretch.end {
+    if contrast.leaves_room(current.hole, stretch, edge, current.min_thickness) {
+      if contrast.strength(current.hole, scale, stretch, edge) returns strength {
+        strength == 0
+          or any best in queue { best.stretch == stretch and is_as_good(best, strength, edge) }
+      }
+    }
+  }
+}
+
+// Of two boundaries the stronger is better, and of two that tie, the shallower.
+spec fn is_as_good(proposal: Proposal, strength: Int, edge: Int) -> Bool {
+  proposal.strength > strength or (proposal.strength == strength and proposal.edge <= edge)
+}
+
+// The best comes first, and no stretch is there twice.
+spec fn is_in_order(queue: [Proposal]) -> Bool {
+  every at, later in queue {
+    every earlier in queue[..at] {
+      is_as_good(earlier, later.strength, later.edge) and earlier.stretch != later.stretch
+    }
+  }
 }
 
 spec fn is_open(current: Zoning, proposal: Proposal) -> Bool {
@@ -62,7 +119,9 @@ spec fn is_open(current: Zoning, proposal: Proposal) -> Bool {
 pub fn Review.current(self) -> Proposal? {
   claim (result is none) == @queue.is_empty()
   claim if result is some(shown) {
-    shown.stretch == @queue[0].stretch and shown.edge == @queue[0].edge + @shift
+    shown.stretch == @queue[0].stretch
+      and shown.edge == @queue[0].edge + @shift
+      and shown.strength == contrast.strength(@zoning.hole, @scale, shown.stretch, shown.edge)
   }
 
   first = try @queue.first()
@@ -128,6 +187,19 @@ pub fn Review.move(edit self, direction: Direction) {
   if not (first.stretch.start < edge < first.stretch.end) { fail Obstacle.end_of_stretch }
   if not @zoning.can_accept(edge) { fail Obstacle.too_thin }
   @shift += direction.step
+}
+
+// No boundary that's left, in any stretch, is stronger than the one that she's offered, or as
+// strong and shallower. So the queue is only empty when none that's left has any strength.
+pub proof fn strongest_is_offered(review: Review, stretch: Span, edge: Size, strength: Int) {
+  spec hole = review.zoning.hole
+
+  require review.zoning.is_stretch(stretch)
+  require contrast.leaves_room(hole, stretch, edge, review.zoning.min_thickness)
+  require strength == contrast.strength(hole, Scale.new(hole), stretch, edge) and strength > 0
+
+  claim review.queue.first() is some(offered)
+    and (offered.strength > strength or (offered.strength == strength and offered.edge <= edge))
 }
 
 // Every boundary is at an end of the stretch or beyond it.

@@ -39,6 +39,16 @@ pub spec fn Zoning.is_undecided(self, stretch: Span) -> Bool {
     and every decision in @decisions { not (stretch.start < decision.edge < stretch.end) }
 }
 
+// The ends of the hole count as decided.
+pub spec fn Zoning.is_decided(self, edge: Int) -> Bool {
+  edge == 0 or edge == @hole.samples.size or any decision in @decisions { decision.edge == edge }
+}
+
+// The span runs from one decision to the next.
+pub spec fn Zoning.is_stretch(self, span: Span) -> Bool {
+  @is_decided(span.start) and @is_decided(span.end) and @is_undecided(span)
+}
+
 // The spans run from edge 0 to edge `end`, with no gap and no overlap.
 pub spec fn covers(spans: [Span], end: Int) -> Bool {
   spans.size > 0
@@ -128,7 +138,10 @@ pub fn Zoning.zones(self) -> List<Span> {
 // come back as a proposal a few samples away.
 pub fn Zoning.stretches(self) -> List<Span> {
   claim covers(result, @hole.samples.size)
-  claim every stretch in result { @is_undecided(stretch) }
+  claim every stretch in result { @is_stretch(stretch) }
+  claim every span: Span {
+    if @is_stretch(span) { result.has(span) }
+  }
 
   divide(@hole.samples.size, @decisions.map(decision => decision.edge))
 }
@@ -137,6 +150,9 @@ fn divide(end: Size, cuts: [Size]) -> List<Span> {
   proved require end > 0 and every cut in cuts { cut < end }
   claim covers(result, end)
   claim every span in result { is_piece(span, end, cuts) }
+  claim every span: Span {
+    if is_piece(span, end, cuts) { result.has(span) }
+  }
 
   sorted = cuts.sorted()
   var spans = List<Span>(), start: Size = 0
@@ -144,6 +160,9 @@ fn divide(end: Size, cuts: [Size]) -> List<Span> {
     invariant start == if at == 0 { 0 } else { sorted[at - 1] }
     invariant if start == 0 { spans.is_empty() } else { covers(spans, start) }
     invariant every span in spans { is_piece(span, end, cuts) }
+    invariant every span: Span {
+      if is_piece(span, end, cuts) and span.end <= start { spans.has(span) }
+    }
 
     if cut > start { spans.push(Span { start, end: cut }) }
     start = cut
