@@ -39,11 +39,62 @@ type Row { line: Size, sample: Sample }
 // Returns the samples from the top down. A gap between rows becomes a sample of lost core.
 pub fn parse(text: Str) -> List<Sample> {
   claim if succeeds { result.size > 0 and sample.is_unbroken(result) }
+  claim if succeeds { is_hole_of(result, read_rows(text)) }
 
-  rows = read_rows(text).sorted_by(row => row.sample.top)
+  // A file of sound rows is only refused if it has none, or if two of them overlap.
+  claim if read_rows(text) returns rows { succeeds == (rows.size > 0 and are_apart(rows)) }
+
+  fill_gaps(read_rows(text).sorted_by(row => row.sample.top))
+}
+
+// Every row is kept as it was read. All that's added is lost core, and never at an end of the hole
+// or beside more that was added, so each gap is one sample.
+spec fn is_hole_of(samples: [Sample], rows: [Row]) -> Bool {
+  (every row in rows { samples.has(row.sample) }) and every at, one in samples {
+    is_listed(one, rows)
+      or (is_lost(one) and 0 < at < samples.size - 1 and is_listed(samples[at + 1], rows))
+  }
+}
+
+spec fn is_listed(one: Sample, rows: [Row]) -> Bool {
+  any row in rows { row.sample == one }
+}
+
+spec fn is_lost(one: Sample) -> Bool {
+  one.recovered == 0 and one.hardness is none and one.fractures is none and one.copper is none
+}
+
+spec fn are_apart(rows: [Row]) -> Bool {
+  every second in 0..rows.size {
+    every first in 0..second {
+      rows[first].sample.bottom <= rows[second].sample.top
+        or rows[second].sample.bottom <= rows[first].sample.top
+    }
+  }
+}
+
+fn fill_gaps(rows: [Row]) -> List<Sample> {
+  proved require every at in 1..rows.size { rows[at - 1].sample.top <= rows[at].sample.top }
+  claim if succeeds {
+    result.size > 0 and sample.is_unbroken(result) and is_hole_of(result, rows)
+  }
+
+  claim succeeds == (rows.size > 0 and are_apart(rows))
+
   first = rows.first() else fail Invalid { line: 1, problem: :no_samples }
   var samples: List<Sample> = [first.sample]
   for at in 1..rows.size {
+    invariant samples.size > 0 and samples[samples.size - 1] == rows[at - 1].sample
+    invariant sample.is_unbroken(samples)
+    invariant every done in rows[..at] { samples.has(done.sample) }
+    invariant every index, one in samples {
+      is_listed(one, rows)
+        or (is_lost(one) and 0 < index < samples.size - 1 and is_listed(samples[index + 1], rows))
+    }
+
+    invariant are_apart(rows[..at])
+    invariant every done in rows[..at] { done.sample.bottom <= rows[at - 1].sample.bottom }
+
     row = rows[at]
     reached = samples[samples.size - 1].bottom
     if row.sample.top < reached {
