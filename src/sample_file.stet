@@ -112,15 +112,36 @@ fn fill_gaps(rows: [Row]) -> List<Sample> {
 }
 
 fn read_rows(text: Str) -> List<Row> {
+  // It looks at every record below the header, and keeps a sample for each that isn't empty.
+  spec records = csv.table_of(csv.without_bom(text, true), ',')
+  claim if succeeds {
+    result.size == records[1..].count(record => not is_blank_record(record))
+  }
+
+  claim if succeeds {
+    every read_sample(_) returned found { is_listed(found, result) }
+  }
+
+  claim if succeeds {
+    every row in result {
+      any read_sample(_) returned found { found == row.sample }
+    }
+  }
+
   var reader = csv.named_reader(text, ','), rows = List<Row>()
   reader.rename_columns(name => name.trim().lower_ascii())
   for name in columns {
     if not reader.names.has(name) { fail Invalid { line: 1, problem: :no_column(name) } }
   }
 
+  prove records.size > 0 and records[1..] == csv.table_of(reader.remaining(), ',')
   while reader.next() {
-    // A spreadsheet writes an empty row as a line of commas.
-    if reader.row.all(text_in_cell => text_in_cell.is_blank()) { continue }
+    invariant reader.separator_byte() == ',' and not reader.is_exact()
+    invariant rows.size
+        + csv.table_of(reader.remaining(), ',').count(record => not is_blank_record(record))
+      == records[1..].count(record => not is_blank_record(record))
+
+    if is_empty_row(reader) { continue }
     found = read_sample(reader) catch problem { fail Invalid { line: reader.line, problem } }
     rows.push(Row { line: reader.line, sample: found })
   }
@@ -128,7 +149,31 @@ fn read_rows(text: Str) -> List<Row> {
   rows
 }
 
+// A spreadsheet writes an empty row as a line of commas.
+fn is_empty_row(reader: csv.Reader) -> Bool { reader.row.all(text => text.is_blank()) }
+
+spec fn is_blank_record(record: [List<u8>]) -> Bool {
+  every bytes in record {
+    every char in utf8_chars(bytes) { is_blank_char(char) }
+  }
+}
+
+// Only a blank is a missing reading, and a number of up to six places is kept exactly.
+spec fn is_read_from(reading: Reading?, text: Str) -> Bool {
+  (reading is none) == text.is_empty()
+    and if Millionths.read(text) is some(exact) { reading?.units == exact.units }
+}
+
 fn read_sample(reader: csv.Reader) -> Sample {
+  claim if succeeds {
+    Meters.read(cell(reader, "from_m"))?.units == result.top
+      and Meters.read(cell(reader, "to_m"))?.units == result.bottom
+      and Meters.read(cell(reader, "recovered_m"))?.units == result.recovered
+      and is_read_from(result.hardness, cell(reader, "hardness"))
+      and is_read_from(result.fractures, cell(reader, "fractures"))
+      and is_read_from(result.copper, cell(reader, "copper"))
+  }
+
   top = read_length(reader, "from_m")
   bottom = read_length(reader, "to_m")
   recovered = read_length(reader, "recovered_m")

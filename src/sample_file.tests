@@ -67,3 +67,32 @@ test "a damaged file is read or refused, without a panic" (position: u8, byte: u
   bytes[Int(position) % bytes.size] = byte
   _ = parse(bytes.utf8_lossy()) catch _ { return }
 }
+
+test "a row that's repeated, or lies inside another, is an overlap" {
+  rows = each("0,2,2,1,1,1\n0,2,2,1,1,1\n", "0,9,9,1,1,1\n3,4,1,1,1,1\n", "0,9,0,,,\n0,1,0,,,\n")
+  expect problem_in(rows) == :overlap(2)
+}
+
+test "a reading with more than six places goes to the nearest, and a tie to the even one" {
+  (written, millionths) = each(
+    ("0.1234564", 123_456),
+    ("0.1234566", 123_457),
+    ("0.0000025", 2),
+    ("0.0000035", 4),
+    ("9.9999999", 10_000_000),
+  )
+  expect parse(header + "0,1,1,,,{written}\n")[0].copper?.units == millionths
+}
+
+fn message_for(text: Str) -> Text {
+  _ = parse(text) catch e { return "{e}" }
+  "it was read"
+}
+
+test message_for {
+  "from_m,to_m\n"               => "line 1: there's no column called recovered_m"
+  header                        => "line 1: there are no samples below the header"
+  header + "\n,,,,,\n2,1,0,,,"  => "line 4: to_m must be deeper than from_m"
+  header + "0,1,0,,,0"          => "line 2: no core was recovered, so the readings must be blank"
+  header + "1,3,0,,,\n0,2,0,,," => "line 2: this sample overlaps the one on line 3"
+}
