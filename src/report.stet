@@ -2,6 +2,7 @@
 import csv
 import unicode
 import ./core { Core, Span }
+import ./log_rules
 import ./sample { Measure, Reading, meters }
 import ./zoning { Zoning }
 
@@ -10,11 +11,26 @@ pub const headings: List<Text> = ["Zone", "From m", "To m", "Length m", "Recover
 
 // One row of the log, with a cell for each of `headings`.
 pub fn cells(name: Str, hole: Core, span: Span) -> List<Text> {
+  require span.end <= hole.samples.size
+  claim log_rules.is_shown_row(result, name, hole.samples[span.start..span.end])
+
   averages = Measure.all.map(measure => reading_text(hole.average(span, measure), measure))
   extent(name, hole, span) + averages
 }
 
+// One row of the CSV. Averages have all their places, and one that's missing is blank.
+fn saved_cells(name: Str, hole: Core, span: Span) -> List<Text> {
+  require span.end <= hole.samples.size
+  claim log_rules.is_saved_row(result, name, hole.samples[span.start..span.end])
+
+  averages = Measure.all.map(measure => hole.average(span, measure)?.text() else "")
+  extent(name, hole, span) + averages
+}
+
 fn extent(name: Str, hole: Core, span: Span) -> List<Text> {
+  require span.end <= hole.samples.size
+  claim log_rules.is_extent(result, name, hole.samples[span.start..span.end])
+
   [
     name,
     "{meters(hole.depth(span.start))}",
@@ -33,27 +49,34 @@ pub fn as_table(zoning: Zoning) -> Text {
   unicode.format_table(rows, List.filled(headings.size, unicode.Align.right))
 }
 
-// A row for each zone. Averages have all their places, and one that's missing is blank.
+// A row for each zone.
 pub fn as_csv(zoning: Zoning) -> Text {
   var out = csv.Writer.for_people(',')
   names: List<Text> = ["zone", "from_m", "to_m", "length_m", "recovered_m", "recovered_percent"]
   out.write_row(names + Measure.all.map(measure => "{measure.name}"))
-  for at, zone in zoning.zones() {
-    averages = Measure.all.map(measure => zoning.hole.average(zone, measure)?.text() else "")
-    out.write_row(extent("{at + 1}", zoning.hole, zone) + averages)
-  }
+  for at, zone in zoning.zones() { out.write_row(saved_cells("{at + 1}", zoning.hole, zone)) }
 
   out.take_text()
 }
 
 // It's rounded down, so that 100.0 means that nothing was lost.
 pub fn recovery_percent(hole: Core, span: Span) -> Text {
+  require span.end <= hole.samples.size
+  claim result == fixed_point_text(hole.recovered(span) * 1000 / hole.thickness(span), 1)
+  claim (result == "100.0") == (hole.recovered(span) == hole.thickness(span))
+
+  proof core.recovery_is_within_thickness(hole, span)
   tenths = Int(i128(hole.recovered(span)) * 1000 / hole.thickness(span))
+  prove if hole.recovered(span) == hole.thickness(span) { tenths == 1000 }
+  prove fixed_point_text(1000, 1) == "100.0"
   "{tenths / 10}.{tenths % 10}"
 }
 
 // A trace that would round to zero is written in full.
 pub fn reading_text(reading: Reading?, measure: Measure) -> Text {
+  claim (result == "-") == (reading is none)
+  claim if reading is some(taken) { log_rules.is_rounded(result, taken.units, measure.places) }
+
   value = reading else return "-"
   rounded = value.units.mul_div(1, 10.pow(sample.Millionths.places - measure.places), :half_up)
     else panic("dividing doesn't make it larger")

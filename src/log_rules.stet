@@ -1,0 +1,68 @@
+// What a row of the log has to say, in terms of its zone's samples alone. The claims about the
+// printed, saved and on-screen logs all use these, and the code that writes them never does.
+import ./core { measured_length, weighted_sum }
+import ./sample { Measure, Sample }
+
+// A row as it's printed, or shown on the screen.
+pub spec fn is_shown_row(row: [Text], name: [u8], samples: [Sample]) -> Bool {
+  has_extent(row, name, samples)
+    and is_shown_average(row[6], samples, :hardness, 1)
+    and is_shown_average(row[7], samples, :fractures, 1)
+    and is_shown_average(row[8], samples, :copper, 3)
+}
+
+// A row of the CSV.
+pub spec fn is_saved_row(row: [Text], name: [u8], samples: [Sample]) -> Bool {
+  has_extent(row, name, samples)
+    and is_saved_average(row[6], samples, :hardness)
+    and is_saved_average(row[7], samples, :fractures)
+    and is_saved_average(row[8], samples, :copper)
+}
+
+// The row begins with its name, top, bottom, length, recovered length and percentage of recovery.
+spec fn has_extent(row: [Text], name: [u8], samples: [Sample]) -> Bool {
+  row.size == 9 and is_extent(row[..6], name, samples)
+}
+
+pub spec fn is_extent(cells: [Text], name: [u8], samples: [Sample]) -> Bool {
+  if cells.size != 6 or samples.size == 0 { return false }
+  top = samples[0].top
+  bottom = samples[samples.size - 1].bottom
+  recovered = samples.sum(one => one.recovered)
+  top < bottom
+    and cells[0] == name
+    and cells[1] == fixed_point_text(top, 2)
+    and cells[2] == fixed_point_text(bottom, 2)
+    and cells[3] == fixed_point_text(bottom - top, 2)
+    and cells[4] == fixed_point_text(recovered, 2)
+    and cells[5] == fixed_point_text(recovered * 1000 / (bottom - top), 1)
+}
+
+pub spec fn is_saved_average(text: [u8], samples: [Sample], measure: Measure) -> Bool {
+  length = measured_length(samples, measure)
+  if length == 0 {
+    text == ""
+  } else {
+    text == fixed_point_text(weighted_sum(samples, measure) / length, 6)
+  }
+}
+
+pub spec fn is_shown_average(text: [u8], samples: [Sample], measure: Measure, places: Int) -> Bool {
+  length = measured_length(samples, measure)
+  if length == 0 {
+    text == "-"
+  } else {
+    is_rounded(text, weighted_sum(samples, measure) / length, places)
+  }
+}
+
+// It's rounded half up, except that a trace keeps all of its digits rather than become zero.
+pub spec fn is_rounded(text: [u8], millionths: Int, places: Int) -> Bool {
+  rounded = (millionths * pow10(places) + 500_000) / 1_000_000
+  if rounded == 0 and millionths != 0 {
+    in_full = fixed_point_text(millionths, 6)
+    in_full.starts_with(text) and every digit in in_full[text.size..] { digit == '0' }
+  } else {
+    text == fixed_point_text(rounded, places)
+  }
+}
