@@ -1,7 +1,33 @@
 // What a row of the log has to say, in terms of its zone's samples alone. The claims about the
 // printed, saved and on-screen logs all use these, and the code that writes them never does.
-import ./core { measured_length, weighted_sum }
+import ./core { Span, measured_length, weighted_sum }
 import ./sample { Measure, Sample }
+
+// The headings, a row for each zone, and one for the whole hole.
+pub spec fn is_printed_log(rows: [List<Text>], zones: [Span], samples: [Sample]) -> Bool {
+  rows.size == zones.size + 2
+    and rows[0] == [
+      "Zone", "From m", "To m", "Length m", "Recovered m", "%", "Hardness", "Fractures", "Copper",
+    ]
+    and is_shown_row(rows[zones.size + 1], "Hole", samples)
+    and every at, zone in zones {
+      zone.end <= samples.size
+        and is_shown_row(rows[at + 1], decimal(at + 1), samples[zone.start..zone.end])
+    }
+}
+
+// The header, and a row for each zone.
+pub spec fn is_saved_log(rows: [List<Text>], zones: [Span], samples: [Sample]) -> Bool {
+  rows.size == zones.size + 1
+    and rows[0] == [
+      "zone", "from_m", "to_m", "length_m", "recovered_m", "recovered_percent", "hardness",
+      "fractures", "copper",
+    ]
+    and every at, zone in zones {
+      zone.end <= samples.size
+        and is_saved_row(rows[at + 1], decimal(at + 1), samples[zone.start..zone.end])
+    }
+}
 
 // A row as it's printed, or shown on the screen.
 pub spec fn is_shown_row(row: [Text], name: [u8], samples: [Sample]) -> Bool {

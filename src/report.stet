@@ -41,22 +41,49 @@ fn extent(name: Str, hole: Core, span: Span) -> List<Text> {
   ]
 }
 
-// A row for each zone, and one for the whole hole.
 pub fn as_table(zoning: Zoning) -> Text {
+  claim any unicode.format_table(rows, _) returned text {
+    result == text and log_rules.is_printed_log(rows, zoning.zones(), zoning.hole.samples)
+  }
+
+  unicode.format_table(printed_rows(zoning), List.filled(headings.size, unicode.Align.right))
+}
+
+// A row for each zone, and one for the whole hole.
+fn printed_rows(zoning: Zoning) -> List<List<Text>> {
+  claim log_rules.is_printed_log(result, zoning.zones(), zoning.hole.samples)
+
   var rows: List<List<Text>> = [headings]
   for at, zone in zoning.zones() { rows.push(cells("{at + 1}", zoning.hole, zone)) }
   rows.push(cells("Hole", zoning.hole, zoning.hole.whole()))
-  unicode.format_table(rows, List.filled(headings.size, unicode.Align.right))
+  rows
 }
 
-// A row for each zone.
 pub fn as_csv(zoning: Zoning) -> Text {
+  claim csv.is_written_table(result, saved_rows(zoning), ',', true)
+
+  rows = saved_rows(zoning)
   var out = csv.Writer.for_people(',')
-  names: List<Text> = ["zone", "from_m", "to_m", "length_m", "recovered_m", "recovered_percent"]
-  out.write_row(names + Measure.all.map(measure => "{measure.name}"))
-  for at, zone in zoning.zones() { out.write_row(saved_cells("{at + 1}", zoning.hole, zone)) }
+  for at, row in rows {
+    invariant csv.is_written_table(out.pending_text(), rows[..at], ',', true)
+    invariant out.escapes_formulas() and out.separator_byte() == ','
+
+    spec before = out
+    out.write_row(row)
+    proof csv.written_table_grows(out.pending_text(), before.pending_text(), rows, at, before)
+  }
 
   out.take_text()
+}
+
+fn saved_rows(zoning: Zoning) -> List<List<Text>> {
+  claim log_rules.is_saved_log(result, zoning.zones(), zoning.hole.samples)
+  claim every row in result { row.size > 0 }
+
+  names: List<Text> = ["zone", "from_m", "to_m", "length_m", "recovered_m", "recovered_percent"]
+  var rows: List<List<Text>> = [names + Measure.all.map(measure => "{measure.name}")]
+  for at, zone in zoning.zones() { rows.push(saved_cells("{at + 1}", zoning.hole, zone)) }
+  rows
 }
 
 // It's rounded down, so that 100.0 means that nothing was lost.

@@ -101,6 +101,14 @@ fn percent(strength: Strength) -> Text {
 }
 
 fn log_page(edit state: App) {
+  // The table has a row for each zone, and the row with a zone's number has that zone's cells.
+  spec current = old state.review.zoning
+  claim before ui.table_list(count: rows) { rows == current.zones().size }
+  claim before report.cells(name, source, span) {
+    source.samples == current.hole.samples
+      and any at, zone in current.zones() { name == decimal(at + 1) and span == zone }
+  }
+
   hole = state.review.zoning.hole
   zones = state.review.zoning.zones()
   waiting = state.review.queue.size
