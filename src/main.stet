@@ -34,7 +34,16 @@ const time_to_stop = 5s
 
 type Failure { message: LogLine }
 
+// No file is ever replaced or removed.
+claim never uses files except [files.read, io.exists, io.save_new]
+
 fn load(options: Options) -> Zoning {
+  claim if succeeds {
+    result.min_thickness == options.min_thickness.units
+      and result.decisions.is_empty()
+      and any io.read_text(_, _) returned text { result.hole.samples == sample_file.parse(text) }
+  }
+
   samples = sample_file.parse(io.read_text(options.file.path())) catch e {
     fail Failure { message: "{e}" }
   }
@@ -70,6 +79,24 @@ fn check_is_free(out: cli.File) {
 }
 
 fn run(options: Options) -> ui.Ending {
+  // The log is printed after every review, and one that's finished is saved if she asked for that.
+  claim before report.as_table(_) { run_on_screen returned _ }
+  claim after run_on_screen(_) returned _ { Console.print called }
+  claim before Console.print(text) {
+    any report.as_table(_) returned log { text == log.trim_end() }
+  }
+
+  claim if succeeds {
+    (io.save_new returned _) == (result is :quit and options.out is not none)
+  }
+
+  // What's saved is the log of the zones that were printed.
+  claim before io.save_new(_, bytes) {
+    Console.print called and any report.as_csv(saved) returned log {
+      bytes == log and report.as_table(saved) returned _
+    }
+  }
+
   var state = App { review: Review.new(load(options)) }
   if options.out is some(out) { check_is_free(out) }
   ending = run_on_screen(edit state)
