@@ -22,6 +22,7 @@
 - Of equally strong boundaries, the shallowest comes first. So a contact in lost core is proposed at the top of the loss.
 - A measure that has no readings on one side adds nothing to a boundary's strength, and one that never varies in the hole is left out. A boundary of no strength isn't proposed.
 - An average is rounded down to six places, which the CSV shows. Elsewhere it's rounded to the nearest tenth, or thousandth for copper, unless that would show a trace as zero.
+- A number that doesn't fit on the screen ends in an ellipsis. The printed and saved logs are never cut.
 - A percentage of recovery is rounded down, so 100.0 means that nothing was lost.
 - Rows and columns may be in any order, column names in any case, and other columns are ignored. A reading is rounded to six places.
 - A file is refused, with the line, for overlapping rows, a part of a centimeter, more recovered than drilled, a reading where nothing was recovered, or a reading that's negative or not a number, such as a lab's -99 or <0.01.

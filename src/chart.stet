@@ -70,7 +70,17 @@ fn groups(span: Span, limit: Size) -> List<Span> {
 }
 
 fn draw_boundary(edit frame: Frame, row: Int, caption: Str) {
-  frame.put(0, row, "━━ {caption} {"━".repeat(frame.columns)}", Style { color: :green, bold: true })
+  style = Style { color: :green, bold: true }
+  frame.put(0, row, "━".repeat(frame.columns), style)
+  put_marking_cut(edit frame, 2, row, " {caption} ", style)
+}
+
+// Text that runs off the screen ends in an ellipsis, or a trace of 0.0004 could be read as 0.000.
+fn put_marking_cut(edit frame: Frame, left: Int, row: Int, text: Str, style: Style) {
+  frame.put(left, row, text, style)
+  if left < frame.columns < left + text.char_count() {
+    frame.put(frame.columns - 1, row, "…", style)
+  }
 }
 
 fn draw_lines(edit frame: Frame, hole: Core, lines: [Line]) {
@@ -87,10 +97,17 @@ fn draw_lines(edit frame: Frame, hole: Core, lines: [Line]) {
     }
 
     is_whole = hole.recovered(line.span) == hole.thickness(line.span)
-    frame.put(0, line.row, line.label.pad_start(label_width), Style { bold: line.is_summary })
-    frame.put(label_width, line.row, recovery.pad_start(recovery_width - 1), Style {
-      dim: is_whole,
+    put_marking_cut(edit frame, 0, line.row, line.label.pad_start(label_width), Style {
+      bold: line.is_summary,
     })
+
+    put_marking_cut(
+      edit frame,
+      label_width,
+      line.row,
+      recovery.pad_start(recovery_width - 1),
+      Style { dim: is_whole },
+    )
   }
 
   // The numbers get their room first, and the bars share what's left.
@@ -104,7 +121,7 @@ fn draw_lines(edit frame: Frame, hole: Core, lines: [Line]) {
     value_width = widest(values[index])
     frame.put(left, 0, measure.title, Style { color: color(measure), bold: true })
     for at, line in lines {
-      frame.put(left, line.row, values[index][at].pad_start(value_width), Style {
+      put_marking_cut(edit frame, left, line.row, values[index][at].pad_start(value_width), Style {
         bold: line.is_summary,
       })
     }
