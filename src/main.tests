@@ -3,6 +3,7 @@ import sockets { FakeSignals }
 import system { FakeDisk, FakeEnv, FakeLog, FakeStdin, FakeStdout }
 import unix { FakeTerminal }
 import ./helpers { hardness_rows, header }
+import ./model { Drilling, Model }
 
 fn disk_with_core() -> FakeDisk {
   var disk = FakeDisk.new()
@@ -93,4 +94,96 @@ test "a log that can't be saved is still printed" {
   Fs.free_bytes = 0
   Stdin.after(1s, "aq")
   expect main() == 1 and has_logged("can't save the log") and Stdout.out.contains(second_zone)
+}
+
+table Key | bytes: Str {
+  accept  | "a"
+  refuse  | "r"
+  undo    | "u"
+  up      | "\x1b[A"
+  down    | "\x1b[B"
+  zoom    | "z"
+  log     | "l"
+}
+
+type Keys = List<Key> where it.size <= 16
+
+// Each line, with one space between its words, and without bars or borders.
+fn plain_lines(text: Str) -> List<Text> {
+  text.replace("│", " ").lines().map(line => {
+    line.words().filter(word => not word.char_list().all(char => char is '█'..='▏')).join(" ")
+  })
+}
+
+fn press(keys: Str, edit session: ui.Session, edit state: App) -> List<Text> {
+  session.send_keys(keys)
+  frame = session.render((edit provider) => with ui.View = edit provider { view.show(edit state) })
+  plain_lines(frame.text())
+}
+
+fn centimeters(depth: Str) -> Int {
+  depth.replace(".", "").to_int() else panic("it's not a depth")
+}
+
+fn depth_offered(screen: [Text]) -> Int? {
+  line = try screen.first_where(text => text.contains("Boundary at"))
+  centimeters(line.words().list()[3])
+}
+
+// The chart's lines are what the model says, and its sides meet at the boundary.
+fn check_chart(screen: [Text], hole: Model, boundary: Int) {
+  var sides = List<(Int, Int)>()
+  for line in screen[1..] {
+    (top, some(rest)) = line.trim_prefix("Average ").cut_text("–") else continue
+    (bottom, numbers) = rest.cut(' ')
+    expect numbers == hole.chart_row(centimeters(top), centimeters(bottom))
+    if line.starts_with("Average") { sides.push((centimeters(top), centimeters(bottom))) }
+  }
+
+  expect sides.size == 2 and sides[0].1 == boundary and sides[1].0 == boundary
+}
+
+test "the printed, saved and on-screen logs have the zones that she saw and accepted" (
+  drilling: Drilling,
+  keys: Keys,
+) {
+  run_as_written()
+  hole = Model.new(drilling)
+  Fs.files["core.csv"] = copy hole.file.bytes
+  Env.arguments = ["core.csv", "-m", "0.01", "--out", "log.csv"]
+
+  // She only knows the depths that the screen shows her. A refusal is kept as none.
+  var state = App { review: Review.new(load(cli.read<Options>("rocklog"))) }
+  var session = ui.Session.new((80, 40)), decisions = List<Int?>()
+  var screen = press("", edit session, edit state)
+  for key in keys {
+    if depth_offered(screen) is some(depth) {
+      check_chart(screen, hole, depth)
+      if key is :accept { decisions.push(depth) }
+      if key is :refuse { decisions.push(none) }
+    }
+
+    if key is :undo { _ = decisions.pop() }
+    screen = press(key.bytes, edit session, edit state)
+  }
+
+  var shown = List<Text>(), saved = List<Text>()
+  for at, (top, bottom) in hole.zones(decisions.filter_map(depth => depth)) {
+    shown.push("{at + 1} {hole.shown_row(top, bottom)}")
+    saved.push("{at + 1},{hole.saved_row(top, bottom)}")
+  }
+
+  if depth_offered(screen) is not none { screen = press("q", edit session, edit state) }
+  headings = "Zone From m To m Length m Recovered m % Hardness Fractures Copper"
+  expect screen.join("\n").contains("{headings}\n{shown.join("\n")}\n\n")
+
+  // The real program gets the same keys, all at once.
+  Stdin.after(1s, keys.map(key => key.bytes).join("") + "qq")
+  expect main() == 0
+  whole = hole.zones([])[0]
+  printed = plain_lines(Stdout.out.utf8_lossy()).join("\n")
+  expect printed.ends_with(
+    "{headings}\n{shown.join("\n")}\nHole {hole.shown_row(whole.0, whole.1)}"
+  )
+  expect Fs.files["log.csv"].utf8_lossy().lines()[1..].join("\n") == saved.join("\n")
 }
