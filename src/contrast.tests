@@ -1,5 +1,5 @@
-import ./helpers { Pieces, core_from, core_of, hardness_rows }
-import ./sample { Sample }
+import ./helpers { PieceLength, Pieces, core_from, core_of, hardness_rows }
+import ./sample { Reading, Sample }
 
 fn best(rows: Str, min_thickness: Cm = 100) -> Proposal? {
   hole = core_from(rows)
@@ -73,4 +73,43 @@ test "a strength is the share of the variation that the boundary removes" (
   expected = if shares.is_empty() { 0.0 } else { shares.sum() / F64(shares.size) }
   actual = F64(strength(hole, Scale.new(hole), Span { start, end }, edge)) / 1e12
   expect (actual - expected).abs() < 1e-9
+}
+
+type Lengths = List<PieceLength> where it.size > 0
+
+// Adds samples of one rock below the others.
+fn drill(edit samples: List<Sample>, lengths: [PieceLength], copper: Reading?) {
+  for length in lengths {
+    top = samples.last()?.bottom else 0
+    samples.push(Sample { top, bottom: top + length, recovered: 1, hardness: 40.0, copper })
+  }
+}
+
+test "two uniform rocks are divided at their contact and nowhere else, whatever their readings" (
+  upper: Lengths,
+  unmeasured: List<PieceLength>,
+  lower: Lengths,
+  upper_copper: Reading,
+  lower_copper: Reading,
+) {
+  var samples = List<Sample>()
+  drill(edit samples, upper, upper_copper)
+  drill(edit samples, unmeasured, none)
+  drill(edit samples, lower, lower_copper)
+  hole = Core.new(samples)
+  scale = Scale.new(hole)
+  contact = Proposal { stretch: hole.whole(), edge: upper.size, strength: full_strength }
+  expected = if upper_copper == lower_copper { none } else { some(contact) }
+  expect propose(hole, scale, hole.whole(), 1) == expected
+  expect propose(hole, scale, hole.whole().above(upper.size), 1) is none
+  expect propose(hole, scale, hole.whole().below(upper.size), 1) is none
+}
+
+test "rounding never breaks the ties in a hole that's the same upside down" (pieces: Pieces) {
+  hole = core_of(pieces + pieces.reversed())
+  scale = Scale.new(hole)
+  for edge in 1..pieces.size {
+    expect strength(hole, scale, hole.whole(), edge)
+      == strength(hole, scale, hole.whole(), hole.samples.size - edge)
+  }
 }

@@ -1,6 +1,7 @@
 // These tests run the real main on a fake terminal and disk.
 import sockets { FakeSignals }
 import system { FakeDisk, FakeEnv, FakeLog, FakeStdin, FakeStdout }
+import tasks
 import unix { FakeTerminal }
 import ./helpers { hardness_rows, header }
 import ./model { Drilling, Model }
@@ -186,4 +187,18 @@ test "the printed, saved and on-screen logs have the zones that she saw and acce
     "{headings}\n{shown.join("\n")}\nHole {hole.shown_row(whole.0, whole.1)}"
   )
   expect Fs.files["log.csv"].utf8_lossy().lines()[1..].join("\n") == saved.join("\n")
+}
+
+test "a file that appears at --out during the review isn't replaced" {
+  run_as_written()
+  Env.arguments = ["core.csv", "--out", "log.csv"]
+  Stdin.after(2s, "aq")
+  (code, _) = tasks.all(
+    () => main(),
+    () => {
+      _ = tasks.sleep(1s)
+      io.save("log.csv", "another log")
+    },
+  )
+  expect code == 1 and Fs.files["log.csv"] == "another log" and Stdout.out.contains(second_zone)
 }

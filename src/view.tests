@@ -34,6 +34,26 @@ test "the arrows shift by a sample, and say why they can't" {
   expect screen.contains("Boundary at 2.00 m?") and screen.contains("thinner than 2.00 m")
 }
 
+test "a shift stops at a refusal, and refusing a shifted boundary names where it was proposed" {
+  screen = screen_after("r" + up.repeat(4))
+  expect screen.contains("Boundary at 5.00 m?") and screen.contains("the end of this stretch")
+  expect screen_after("{down}r").contains("Refused 4.00 m.")
+  expect screen_after("{down}ru").contains("4.00 m is no longer refused.")
+}
+
+test "a log that's longer than the screen scrolls to its last zone, and survives an undo there" {
+  var state = App {
+    review: Review.new(Zoning.new(core_from(hardness_rows(List.filled_by(30, at => at))), 100)),
+  }
+
+  var session = ui.Session.new((80, 24))
+  session.send_keys("a".repeat(29) + down.repeat(29))
+  screen = render(edit session, edit state)
+  expect screen.words().list().join(" ").contains("30 29.00 30.00 1.00 1.00 100.0 29.0 - -")
+  session.send_keys("ul")
+  expect render(edit session, edit state).contains("29 zones") and state.selected_zone == 28
+}
+
 test "the other proposals are listed" {
   screen = screen_after("{down}a")
   expect screen.contains("Accepted 5.00 m.") and screen.contains("1 waiting: 8.00 m (1.1%)")
