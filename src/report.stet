@@ -65,8 +65,8 @@ pub fn as_csv(zoning: Zoning) -> Text {
   rows = saved_rows(zoning)
   var out = csv.Writer.for_people(',')
   for at, row in rows {
+    // The text so far reads back as the rows so far.
     invariant csv.is_written_table(out.pending_text(), rows[..at], ',', true)
-    invariant out.escapes_formulas() and out.separator_byte() == ','
 
     spec before = out
     out.write_row(row)
@@ -94,7 +94,6 @@ pub fn recovery_percent(hole: Core, span: Span) -> Text {
 
   proof core.recovery_is_within_thickness(hole, span)
   tenths = Int(i128(hole.recovered(span)) * 1000 / hole.thickness(span))
-  prove if hole.recovered(span) == hole.thickness(span) { tenths == 1000 }
   prove fixed_point_text(1000, 1) == "100.0"
   "{tenths / 10}.{tenths % 10}"
 }

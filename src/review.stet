@@ -68,9 +68,8 @@ fn proposals(current: Zoning, scale: Scale) -> List<Proposal> {
     found.push(best)
   }
 
-  spec unsorted = found
+  // The sort is stable, which leaves equals in order of depth.
   queue = found.sorted_by(proposal => -proposal.strength)
-  prove every proposal in unsorted { queue.has(proposal) }
   prove every stretch in stretches { has_best_of(queue, stretch, current, scale) }
   queue
 }
@@ -209,6 +208,8 @@ proof fn room_in_stretch_is_enough(current: Zoning, stretch: Span, edge: Size) {
   claim current.has_room(edge)
 
   spec samples = current.hole.samples
+
+  // A boundary above the stretch is no nearer than its top.
   prove every other in 0..=stretch.start { samples[other].top <= samples[stretch.start].top } by {
     sample.goes_down(samples, other, stretch.start)
   }

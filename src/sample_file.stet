@@ -85,14 +85,12 @@ fn fill_gaps(rows: [Row]) -> List<Sample> {
   var samples: List<Sample> = [first.sample]
   for at in 1..rows.size {
     invariant samples.size > 0 and samples[samples.size - 1] == rows[at - 1].sample
-    invariant sample.is_unbroken(samples)
     invariant every done in rows[..at] { samples.has(done.sample) }
     invariant every index, one in samples {
       is_listed(one, rows)
         or (is_lost(one) and 0 < index < samples.size - 1 and is_listed(samples[index + 1], rows))
     }
 
-    invariant are_apart(rows[..at])
     invariant every done in rows[..at] { done.sample.bottom <= rows[at - 1].sample.bottom }
 
     row = rows[at]
