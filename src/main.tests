@@ -32,6 +32,15 @@ test "finishing puts the terminal back and prints the log" {
   expect Stdout.out.contains(second_zone)
 }
 
+test "finishing early keeps what she accepted, and leaves out the boundary that's still offered" {
+  run_as_written()
+  Fs.files["core.csv"] = concat([header, hardness_rows([10, 10, 49, 49, 51, 51])])
+  Env.arguments = ["core.csv", "--out", "log.csv"]
+  Stdin.after(1s, each("aqq", "alq"))
+  expect main() == 0 and Stdout.out.contains(second_zone)
+  expect Fs.files["log.csv"].ends_with("2,2.00,6.00,4.00,4.00,100.0,50.000000,,\r\n")
+}
+
 test "the minimum thickness can be chosen" {
   run_as_written()
   Env.arguments = ["core.csv", "--min-thickness", "2.5"]

@@ -205,5 +205,7 @@ fn read_reading(reader: csv.Reader, measure: Measure) -> Reading? {
 fn read_rounded(text: Str) -> Millionths? { Millionths.from_float(try text.to_float(), :half_even) }
 
 fn cell(reader: csv.Reader, column: Str) -> Str {
+  claim any at, text in reader.row { reader.names.get(at) == column and result == text.trim() }
+
   (reader.get(column) else panic("the header has every column")).trim()
 }
