@@ -67,6 +67,10 @@ test "the log appears when no proposals are left, and undo goes back" {
   expect screen_after("u").contains("nothing to undo")
 }
 
+test "with nothing to undo, a boundary stays where she shifted it" {
+  expect screen_after("{down}ua").contains("Accepted 5.00 m.")
+}
+
 test "nothing is decided while the log hides the proposal" {
   expect screen_after("lar").contains("Log so far: 1 proposal waiting")
   expect screen_after("lar{down}l") == screen_after("")
