@@ -37,6 +37,8 @@ pub fn App.refuse(edit self) {
 }
 
 pub fn App.shift(edit self, direction: Direction) {
+  claim if Review.move failed _ { identical(@review, old @review) }
+
   @notice.clear()
   @review.move(direction) catch obstacle {
     @notice = match obstacle {
@@ -48,6 +50,8 @@ pub fn App.shift(edit self, direction: Direction) {
 }
 
 pub fn App.undo(edit self) {
+  claim if (old @review.zoning.decisions).is_empty() { identical(@review, old @review) }
+
   if @review.undo() is some(decision) {
     @notice = "{@depth(decision.edge)} is no longer {decision.verdict.name}."
     @wants_log = false

@@ -155,7 +155,7 @@ pub fn Review.undo(edit self) -> Decision? {
   claim old @zoning.decisions
     == if result is some(last) { @zoning.decisions + [last] } else { @zoning.decisions }
   claim (result is none) == (old @zoning.decisions).is_empty()
-  claim @shift == 0
+  claim if result is none { identical(self, old self) } else { @shift == 0 }
 
   undone = @zoning.undo()
   (@queue, @shift) = (proposals(@zoning, @scale), 0)
