@@ -157,7 +157,7 @@ pub fn Review.undo(edit self) -> Decision? {
   claim (result is none) == (old @zoning.decisions).is_empty()
   claim if result is none { identical(self, old self) } else { @shift == 0 }
 
-  undone = @zoning.undo()
+  undone = try @zoning.undo()
   (@queue, @shift) = (proposals(@zoning, @scale), 0)
   undone
 }
