@@ -1,11 +1,8 @@
 #!/usr/bin/env python3
 """Reviews a 2 km hole, scanned at every centimeter, in the built program on a pseudo-terminal."""
-import fcntl
 import os
-import pty
-import select
-import struct
-import termios
+
+from on_terminal import read, read_until, start
 
 # The top, the bottom and the readings of each rock. The core from 800 m to 810 m is lost.
 ROCKS = [
@@ -23,31 +20,13 @@ with open("core.csv", "w") as core:
         for cm in range(top * 100, bottom * 100):
             core.write(f"{cm / 100:.2f},{(cm + 1) / 100:.2f},0.01,{readings}\n")
 
-child, terminal = pty.fork()
-if child == 0:
-    fcntl.ioctl(0, termios.TIOCSWINSZ, struct.pack("HHHH", 24, 80, 0, 0))
-    os.environ["TERM"] = "xterm"
-    os.execv(os.environ["PROGRAM"], ["rocklog", "core.csv", "--out", "log.csv"])
-
-
-def read():
-    """Returns the program's next output, which is empty once it has ended."""
-    assert select.select([terminal], [], [], 30)[0], "it stopped responding"
-    try:
-        return os.read(terminal, 65536)
-    except OSError:  # This is how Linux reports the end.
-        return b""
-
-
-output = b""
-while b"500.00" not in output:
-    piece = read()
-    assert piece, output
-    output += piece
+child, terminal = start("core.csv", "--out", "log.csv")
+read_until(terminal, b"500.00")
 
 # Accept the first contact, shift the second and accept it, refuse the third, and finish.
 os.write(terminal, b"a" + UP + b"arqq")
-while piece := read():
+output = b""
+while piece := read(terminal):
     output += piece
 
 assert os.waitpid(child, 0)[1] == 0, output
