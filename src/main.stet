@@ -90,6 +90,9 @@ fn run(options: Options) -> ui.Ending {
     (io.save_new returned _) == (result is :quit and options.out is not none)
   }
 
+  // Printing can wait for a terminal that's gone, so nothing is printed while a save is owed.
+  claim after Console.print(_) returned _ { io.save_new never called }
+
   // What's saved is the log of the zones that were printed.
   claim before io.save_new(_, bytes) {
     Console.print called and any report.as_csv(saved) returned log {
