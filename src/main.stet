@@ -95,24 +95,28 @@ fn run(options: Options) -> ui.Ending {
 
   // What's saved is the log of the zones that were printed.
   claim before io.save_new(_, bytes) {
-    Console.print called and any report.as_csv(saved) returned log {
-      bytes == log and report.as_table(saved) returned _
-    }
+    any report.as_csv(_) returned log { bytes == log }
+  }
+
+  claim every report.as_csv(saved) returned _ {
+    every report.as_table(printed) returned _ { saved == printed }
   }
 
   var state = App { review: Review.new(load(options)) }
   if options.out is some(out) { check_is_free(out) }
   ending = run_on_screen(edit state)
 
-  // The log is printed however the review ended, so that neither Ctrl-C nor a failed save loses her
-  // decisions.
-  Console.print(report.as_table(state.review.zoning).trim_end())
+  var unsaved: Failure? = none
   if ending is :quit and options.out is some(out) {
     io.save_new(out.path(), report.as_csv(state.review.zoning)) catch e {
-      fail Failure { message: "can't save the log, which is printed above: {e}" }
+      unsaved = Failure { message: "can't save the log, which is printed above: {e}" }
     }
   }
 
+  // The log is printed however the review ended, so that neither Ctrl-C nor a failed save loses her
+  // decisions.
+  Console.print(report.as_table(state.review.zoning).trim_end())
+  if unsaved is some(failure) { fail failure }
   ending
 }
 
