@@ -98,6 +98,13 @@ test "an --out that's taken is refused before the review" {
   expect main() == 1 and has_logged("already exists") and Stdout.out.is_empty()
 }
 
+test "an --out in a folder that doesn't exist is refused before the review" {
+  run_as_written()
+  Env.arguments = ["core.csv", "--out", "logs/log.csv"]
+  Stdin.after(1s, "aq")
+  expect main() == 1 and has_logged("no such file or folder") and Stdout.out.is_empty()
+}
+
 test "a log that can't be saved is still printed" {
   run_as_written()
   Env.arguments = ["core.csv", "--out", "log.csv"]
