@@ -1,4 +1,5 @@
 // These tests run the real main on a fake terminal and disk.
+import file_details
 import sockets { FakeSignals }
 import system { FakeDisk, FakeEnv, FakeLog, FakeStdin, FakeStdout }
 import tasks
@@ -103,6 +104,20 @@ test "an --out in a folder that doesn't exist is refused before the review" {
   Env.arguments = ["core.csv", "--out", "logs/log.csv"]
   Stdin.after(1s, "aq")
   expect main() == 1 and has_logged("no such file or folder") and Stdout.out.is_empty()
+}
+
+test "a review only begins if its log can be saved, and finding that out leaves no file" {
+  run_as_written()
+  io.make_folders("logs")
+  io.make_folders("locked")
+  file_details.chmod("locked", 0o555)
+  folder = each("", "logs/", "missing/", "logs/missing/", "locked/", "core.csv/")
+  name = each("log.csv", "log/", ".")
+  Env.arguments = ["core.csv", "--out", "{folder}{name}"]
+  Stdin.after(1s, "\x03")
+  can_save = (folder == "" or folder == "logs/") and name == "log.csv"
+  expect main() == if can_save { 130 } else { 1 }
+  expect Stdout.out.is_empty() != can_save and Fs.files.keys() == ["core.csv"]
 }
 
 test "a log that can't be saved is still printed" {
