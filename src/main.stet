@@ -35,7 +35,7 @@ const time_to_stop = 5s
 type Failure { message: LogLine }
 
 // No file is ever replaced or removed.
-claim never uses files except [files.read, io.exists, io.save_new]
+claim never uses files except [files.read, io.save_new, check_can_save]
 
 fn load(options: Options) -> Zoning {
   claim if succeeds {
@@ -70,11 +70,22 @@ fn run_on_screen(edit state: App) -> ui.Ending {
   ending
 }
 
-// An earlier log is never replaced, and she should hear that before she has done the work.
-fn check_is_free(out: cli.File) {
-  is_taken = io.exists(out.path()) catch e { fail Failure { message: "can't save the log: {e}" } }
-  if is_taken {
-    fail Failure { message: "{out} already exists, so choose another --out" }
+type Abandoned {}
+
+// If the log can't be saved, she should hear that before she has done the work. So this begins a
+// save and abandons it, which leaves the disk as it was.
+fn check_can_save(out: Path) {
+  claim never uses files except [io.exists, io.save_with]
+  claim io.save_with never returned _
+
+  {
+    if io.exists(out) {
+      fail Failure { message: "{out} already exists, so choose another --out" }
+    }
+
+    io.save_with(out, _ => fail Abandoned {}) catch Abandoned(_) {}
+  } catch io.Error(e) {
+    fail Failure { message: "can't save the log: {e}" }
   }
 }
 
@@ -103,7 +114,7 @@ fn run(options: Options) -> ui.Ending {
   }
 
   var state = App { review: Review.new(load(options)) }
-  if options.out is some(out) { check_is_free(out) }
+  if options.out is some(out) { check_can_save(out.path()) }
   ending = run_on_screen(edit state)
 
   var unsaved: Failure? = none
