@@ -79,6 +79,17 @@ test "a mistake in the file is reported with its line" {
   expect main() == 1 and has_logged("line 2: recovered_m is more than was drilled")
 }
 
+test "other columns may share a name, and needn't be UTF-8" {
+  run_as_written()
+  degree_sign: [u8; 1] = [0xb0]  // as Excel saves it on Windows
+  Fs.files["core.csv"] = each(
+    concat(["Unit,unit,", header, "MPa,%,0,2,2,10,,\nMPa,%,2,6,4,50,,\n"]),
+    concat(["note,", header, "vein at 45", degree_sign, ",0,2,2,10,,\n,2,6,4,50,,\n"]),
+  )
+  Stdin.after(1s, "aq")
+  expect main() == 0 and Stdout.out.contains(second_zone)
+}
+
 test "it says so if there's no terminal" {
   Terminal.attached = false
   expect main() == 1 and has_logged("can't use the terminal")
