@@ -90,6 +90,36 @@ test "other columns may share a name, and needn't be UTF-8" {
   expect main() == 0 and Stdout.out.contains(second_zone)
 }
 
+// A column that the program doesn't need.
+data Extra { position: u8, name: List<u8>, cell: List<u8> }
+
+fn csv_line(cells: [List<u8>]) -> List<u8> {
+  concat([cells.map(cell => concat([`"`, cell.replace(`"`, `""`), `"`])).join(","), "\n"])
+}
+
+test "no other columns change what's read" (extras: List<Extra>) {
+  run_as_written()
+  var names = header.trim().split(',').map(name => copy name.bytes)
+  var cells = "1,3,1.5,40,7,0.5".split(',').map(cell => copy cell.bytes)
+  for extra in extras {
+    at = Int(extra.position) % (names.size + 1)
+    names.insert(at, concat(["x", extra.name]))
+    cells.insert(at, extra.cell)
+  }
+
+  Fs.files["core.csv"] = csv_line(names) + csv_line(cells)
+  expect load(cli.read<Options>("rocklog")).hole.samples == [
+    sample.Sample {
+      top: 100,
+      bottom: 300,
+      recovered: 150,
+      hardness: 40.0,
+      fractures: 7.0,
+      copper: 0.5,
+    },
+  ]
+}
+
 test "it says so if there's no terminal" {
   Terminal.attached = false
   expect main() == 1 and has_logged("can't use the terminal")
