@@ -24,7 +24,7 @@
 - An average is rounded down to six places, which the CSV shows. Elsewhere it's rounded to the nearest tenth, or thousandth for copper, unless that would show a trace as zero.
 - A number that doesn't fit on the screen ends in an ellipsis. The printed and saved logs are never cut.
 - A percentage of recovery is rounded down, so 100.0 means that nothing was lost.
-- Rows and columns may be in any order, column names in any case, and other columns are ignored. A reading is rounded to six places.
-- A file is refused, with the line, for overlapping rows, a part of a centimeter, more recovered than drilled, a reading where nothing was recovered, or a reading that's negative or not a number, such as a lab's -99 or <0.01.
-- A hole that's shorter than the minimum thickness is refused, and so is an `--out` file that already exists.
+- Rows and columns may be in any order, column names in any case, and other columns are ignored, even if they share a name or aren't UTF-8. A blank row is skipped. A reading is rounded to six places.
+- A file is refused, with the line, for a needed column that's missing or repeated, a row with too few or too many cells, overlapping rows, a part of a centimeter, more recovered than drilled, a reading where nothing was recovered, or a reading that's negative or not a number, such as a lab's -99 or <0.01.
+- A hole that's shorter than the minimum thickness is refused, and so is an `--out` file that already exists or can't be made. Both are refused before the review begins.
 - The exit code is 0 for a finished log, 1 for a problem with a file or the terminal, 2 for a wrong option and 130 after Ctrl-C.

@@ -41,10 +41,13 @@ fn load(options: Options) -> Zoning {
   claim if succeeds {
     result.min_thickness == options.min_thickness.units
       and result.decisions.is_empty()
-      and any io.read_text(_, _) returned text { result.hole.samples == sample_file.parse(text) }
+      and any io.read(_, _) returned bytes {
+        result.hole.samples == sample_file.parse(bytes.utf8_lossy())
+      }
   }
 
-  samples = sample_file.parse(io.read_text(options.file.path())) catch e {
+  // A note may be in any encoding. A number with a byte that isn't UTF-8 is still refused.
+  samples = sample_file.parse(io.read(options.file.path()).utf8_lossy()) catch e {
     fail Failure { message: "{e}" }
   }
 

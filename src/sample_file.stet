@@ -6,7 +6,9 @@ const columns: [Str] = ["from_m", "to_m", "recovered_m", "hardness", "fractures"
 
 pub type Problem =
   | no_column(Text)
+  | repeated_column(Text)
   | no_samples
+  | wrong_cell_count
   | bad_length(column: Text)
   | bad_reading(Measure)
   | upside_down
@@ -20,7 +22,9 @@ pub Invalid is Shown {
   fn text(self) -> LogLine {
     reason: LogLine = match @problem {
       :no_column(name) => "there's no column called {name}"
+      :repeated_column(name) => "more than one column is called {name}"
       :no_samples => "there are no samples below the header"
+      :wrong_cell_count => "this row doesn't have as many cells as the header"
       :bad_length(column) => "{column} must be meters in whole centimeters, 0 or more, as in 12.35"
       :bad_reading(measure) =>
         "{measure.name} must be a number from 0 to 9e12, or blank if it wasn't measured"
@@ -126,11 +130,10 @@ fn read_rows(text: Str) -> List<Row> {
     }
   }
 
-  var reader = csv.named_reader(text, ','), rows = List<Row>()
-  reader.rename_columns(name => name.trim().lower_ascii())
-  for name in columns {
-    if not reader.names.has(name) { fail Invalid { line: 1, problem: :no_column(name) } }
-  }
+  // csv.named_reader would refuse a repeated name even among the columns that aren't needed.
+  var reader = csv.reader(text, ','), rows = List<Row>()
+  if not reader.next() { fail Invalid { line: 1, problem: :no_column(columns[0]) } }
+  names = read_header(reader.row) catch problem { fail Invalid { line: reader.line, problem } }
 
   prove records.size > 0 and records[1..] == csv.table_of(reader.remaining(), ',')
   while reader.next() {
@@ -140,11 +143,31 @@ fn read_rows(text: Str) -> List<Row> {
       == records[1..].count(record => not is_blank_record(record))
 
     if is_empty_row(reader) { continue }
-    found = read_sample(reader) catch problem { fail Invalid { line: reader.line, problem } }
+    found = read_sample(Record { names, cells: reader.row }) catch problem {
+      fail Invalid { line: reader.line, problem }
+    }
+
     rows.push(Row { line: reader.line, sample: found })
   }
 
   rows
+}
+
+// Returns each column's name, as it would be spelled in `columns`.
+fn read_header(cells: [Text]) -> List<Text> {
+  claim if succeeds {
+    result.size == cells.size
+      and every at, text in cells { result[at] == text.trim().lower_ascii() }
+  }
+
+  names = cells.map(text => text.trim().lower_ascii())
+  for column in columns {
+    times = names.count(name => name == column)
+    if times == 0 { fail Problem.no_column(column) }
+    if times > 1 { fail Problem.repeated_column(column) }
+  }
+
+  names
 }
 
 // A spreadsheet writes an empty row as a line of commas.
@@ -162,22 +185,26 @@ spec fn is_read_from(reading: Reading?, text: Str) -> Bool {
     and if Millionths.read(text) is some(exact) { reading?.units == exact.units }
 }
 
-fn read_sample(reader: csv.Reader) -> Sample {
+// A row's cells, and the names of their columns.
+data Record { names: [Text], cells: [Text] }
+
+fn read_sample(record: Record) -> Sample {
   claim if succeeds {
-    Meters.read(cell(reader, "from_m"))?.units == result.top
-      and Meters.read(cell(reader, "to_m"))?.units == result.bottom
-      and Meters.read(cell(reader, "recovered_m"))?.units == result.recovered
-      and is_read_from(result.hardness, cell(reader, "hardness"))
-      and is_read_from(result.fractures, cell(reader, "fractures"))
-      and is_read_from(result.copper, cell(reader, "copper"))
+    Meters.read(cell(record, "from_m"))?.units == result.top
+      and Meters.read(cell(record, "to_m"))?.units == result.bottom
+      and Meters.read(cell(record, "recovered_m"))?.units == result.recovered
+      and is_read_from(result.hardness, cell(record, "hardness"))
+      and is_read_from(result.fractures, cell(record, "fractures"))
+      and is_read_from(result.copper, cell(record, "copper"))
   }
 
-  top = read_length(reader, "from_m")
-  bottom = read_length(reader, "to_m")
-  recovered = read_length(reader, "recovered_m")
-  hardness = read_reading(reader, :hardness)
-  fractures = read_reading(reader, :fractures)
-  copper = read_reading(reader, :copper)
+  if record.cells.size != record.names.size { fail Problem.wrong_cell_count }
+  top = read_length(record, "from_m")
+  bottom = read_length(record, "to_m")
+  recovered = read_length(record, "recovered_m")
+  hardness = read_reading(record, :hardness)
+  fractures = read_reading(record, :fractures)
+  copper = read_reading(record, :copper)
 
   if bottom <= top { fail Problem.upside_down }
   if recovered > bottom - top { fail Problem.too_much_recovered }
@@ -186,13 +213,13 @@ fn read_sample(reader: csv.Reader) -> Sample {
   Sample { top, bottom, recovered, hardness, fractures, copper }
 }
 
-fn read_length(reader: csv.Reader, column: Str) -> Cm {
-  length = Meters.read(cell(reader, column)) else fail Problem.bad_length(column)
+fn read_length(record: Record, column: Str) -> Cm {
+  length = Meters.read(cell(record, column)) else fail Problem.bad_length(column)
   Cm.of(length.units) else fail Problem.bad_length(column)
 }
 
-fn read_reading(reader: csv.Reader, measure: Measure) -> Reading? {
-  text = cell(reader, measure.name)
+fn read_reading(record: Record, measure: Measure) -> Reading? {
+  text = cell(record, measure.name)
   if text.is_empty() { return none }
 
   // Labs write codes such as -99 for "not measured", which mustn't get into an average.
@@ -204,8 +231,10 @@ fn read_reading(reader: csv.Reader, measure: Measure) -> Reading? {
 // For a number with more places than a Reading has, as when a spreadsheet has divided by 3.
 fn read_rounded(text: Str) -> Millionths? { Millionths.from_float(try text.to_float(), :half_even) }
 
-fn cell(reader: csv.Reader, column: Str) -> Str {
-  claim any at, text in reader.row { reader.names.get(at) == column and result == text.trim() }
+fn cell(record: Record, column: Str) -> Str {
+  claim any at, text in record.cells { record.names.get(at) == column and result == text.trim() }
 
-  (reader.get(column) else panic("the header has every column")).trim()
+  position =
+    record.names.find_where(name => name == column) else panic("the header has every column")
+  record.cells[position].trim()
 }

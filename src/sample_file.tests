@@ -39,7 +39,7 @@ test "a depth has to be in whole centimeters" {
 }
 
 test "a lab's code isn't taken for a reading" {
-  code = each("-99", "-0.0000001", "<0.01", "NaN", "inf", "n/a", "1e13")
+  code = each("-99", "-0.0000001", "<0.01", "NaN", "inf", "n/a", "1e13", "1\u{fffd}")
   expect problem_in("0,1,1,1,1,{code}") == :bad_reading(:copper)
 }
 
@@ -60,6 +60,21 @@ test "an overlap names both lines" {
 test "a file needs every column, and a sample" {
   expect parse("from_m,to_m\n0,1\n") fails Invalid { problem: :no_column("recovered_m"), .. }
   expect problem_in("") == :no_samples
+}
+
+test "a column that's needed can't be there twice" {
+  expect parse("Copper,{header}1,0,1,1,1,1,2") fails Invalid {
+    problem: :repeated_column("copper"),
+    ..,
+  }
+}
+
+test "a row has as many cells as the header, so a decimal comma can't move its readings" {
+  expect problem_in(each("0,1,1,40,7", "0,1,1,40,5,7,0.5")) == :wrong_cell_count
+}
+
+test "a blank row is skipped, however many cells it has" {
+  expect parse(header + each(" ", ",,", ",,,,,,,,") + "\n0,1,1,1,1,1").size == 1
 }
 
 test "a damaged file is read or refused, without a panic" (position: u8, byte: u8) {
@@ -90,6 +105,8 @@ fn message_for(text: Str) -> Text {
 }
 
 test message_for {
+  ""                            => "line 1: there's no column called from_m"
+  "\n\nfrom_m\n"                => "line 3: there's no column called to_m"
   "from_m,to_m\n"               => "line 1: there's no column called recovered_m"
   header                        => "line 1: there are no samples below the header"
   header + "\n,,,,,\n2,1,0,,,"  => "line 4: to_m must be deeper than from_m"
