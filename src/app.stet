@@ -37,7 +37,11 @@ pub fn App.refuse(edit self) {
 }
 
 pub fn App.shift(edit self, direction: Direction) {
-  claim if Review.move failed _ { identical(@review, old @review) }
+  claim if Review.move failed _ {
+    identical(@review, old @review)
+  } else {
+    @review.shift == old @review.shift + if direction is :up { -1 } else { 1 }
+  }
 
   @notice.clear()
   @review.move(direction) catch obstacle {
@@ -50,7 +54,12 @@ pub fn App.shift(edit self, direction: Direction) {
 }
 
 pub fn App.undo(edit self) {
-  claim if (old @review.zoning.decisions).is_empty() { identical(@review, old @review) }
+  spec made = old @review.zoning.decisions
+  claim if made.is_empty() {
+    identical(@review, old @review)
+  } else {
+    @review.zoning.decisions == made[..made.size - 1]
+  }
 
   if @review.undo() is some(decision) {
     @notice = "{@depth(decision.edge)} is no longer {decision.verdict.name}."

@@ -103,7 +103,11 @@ fn running_totals(samples: [Sample], measure: Measure) -> List<Total> {
   totals
 }
 
-pub fn Core.whole(self) -> Span { Span { start: 0, end: @samples.size } }
+pub fn Core.whole(self) -> Span {
+  claim @samples[result.start..result.end] == @samples
+
+  Span { start: 0, end: @samples.size }
+}
 
 pub fn Core.depth(self, edge: Size) -> Cm {
   require edge <= @samples.size

@@ -59,6 +59,10 @@ fn load(options: Options) -> Zoning {
 }
 
 fn run_on_screen(edit state: App) -> ui.Ending {
+  claim if succeeds {
+    any ui.run returned ended { result == ended }
+  }
+
   (ending, received) = terminal.full_screen(time_to_stop, screen => with ScreenIo = screen.io() {
     options = ui.Options { uses_mouse: false }
     ui.run(edit state, options, (edit draft, edit provider) => with ui.View = edit provider {
@@ -107,9 +111,10 @@ fn run(options: Options) -> ui.Ending {
   // Printing can wait for a terminal that's gone, so nothing is printed while a save is owed.
   claim after Console.print(_) returned _ { io.save_new never called }
 
-  // What's saved is the log of the zones that were printed.
-  claim before io.save_new(_, bytes) {
-    any report.as_csv(_) returned log { bytes == log }
+  // What's saved is the log of the zones that were printed, and it goes where she asked.
+  claim before io.save_new(path, bytes) {
+    (options.out is some(out) and path == out.path())
+      and any report.as_csv(_) returned log { bytes == log }
   }
 
   claim every report.as_csv(saved) returned _ {

@@ -130,6 +130,10 @@ fn read_rows(text: Str) -> List<Row> {
     }
   }
 
+  claim before read_sample(record) {
+    any read_header(_) returned header { record.names == header }
+  }
+
   // csv.named_reader would refuse a repeated name even among the columns that aren't needed.
   var reader = csv.reader(text, ','), rows = List<Row>()
   if not reader.next() { fail Invalid { line: 1, problem: :no_column(columns[0]) } }
@@ -179,10 +183,15 @@ spec fn is_blank_record(record: [List<u8>]) -> Bool {
   }
 }
 
-// Only a blank is a missing reading, and a number of up to six places is kept exactly.
+// Only a blank is a missing reading, and only a number is a reading. One of up to six places is
+// kept exactly.
 spec fn is_read_from(reading: Reading?, text: Str) -> Bool {
   (reading is none) == text.is_empty()
-    and if Millionths.read(text) is some(exact) { reading?.units == exact.units }
+    and if Millionths.read(text) is some(exact) {
+      reading?.units == exact.units
+    } else {
+      reading is none or text.to_float() is not none
+    }
 }
 
 // A row's cells, and the names of their columns.
@@ -193,9 +202,9 @@ fn read_sample(record: Record) -> Sample {
     Meters.read(cell(record, "from_m"))?.units == result.top
       and Meters.read(cell(record, "to_m"))?.units == result.bottom
       and Meters.read(cell(record, "recovered_m"))?.units == result.recovered
-      and is_read_from(result.hardness, cell(record, "hardness"))
-      and is_read_from(result.fractures, cell(record, "fractures"))
-      and is_read_from(result.copper, cell(record, "copper"))
+      and is_read_from(result.reading(:hardness), cell(record, "hardness"))
+      and is_read_from(result.reading(:fractures), cell(record, "fractures"))
+      and is_read_from(result.reading(:copper), cell(record, "copper"))
   }
 
   if record.cells.size != record.names.size { fail Problem.wrong_cell_count }

@@ -23,6 +23,12 @@ pub fn show(edit state: App) {
   claim before App.refuse(_) { last ui.is_pressed(key: :char('r')) returned true }
   claim before App.undo(_) { last ui.is_pressed(key: :char('u')) returned true }
 
+  // Each of those keys acts, and only once.
+  claim after ui.is_pressed(key, _, _) returned true { key != :char('a') or App.accept called }
+  claim after ui.is_pressed(key, _, _) returned true { key != :char('r') or App.refuse called }
+  claim after ui.is_pressed(key, _, _) returned true { key != :char('u') or App.undo called }
+  claim App.accept.calls.size <= 1 and App.refuse.calls.size <= 1 and App.undo.calls.size <= 1
+
   // The boundary that's drawn is the one that `a` accepts.
   claim before chart.draw(_, _, drawn, _, _) { (old state.review).current() == drawn }
   claim before question(_, asked) { (old state.review).current() == asked }
@@ -33,8 +39,6 @@ pub fn show(edit state: App) {
   claim before App.accept(accepting) {
     question called and identical(accepting.review, old state.review)
   }
-
-  claim after ui.is_pressed(key, _, _) returned true { key != :char('a') or App.accept called }
 
   ui.label(title(state.review.zoning), style: Style { reverse: true })
   shown = if state.wants_log { none } else { state.review.current() }
