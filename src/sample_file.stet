@@ -130,6 +130,12 @@ fn read_rows(text: Str) -> List<Row> {
     }
   }
 
+  // The names come from the first record, and each sample's cells are a record, unchanged.
+  claim before read_header(cells) { is_as_written(cells, records[0]) }
+  claim before read_sample(record) {
+    any written in records { is_as_written(record.cells, written) }
+  }
+
   claim before read_sample(record) {
     any read_header(_) returned header { record.names == header }
   }
@@ -142,6 +148,7 @@ fn read_rows(text: Str) -> List<Row> {
   prove records.size > 0 and records[1..] == csv.table_of(reader.remaining(), ',')
   while reader.next() {
     invariant reader.separator_byte() == ',' and not reader.is_exact()
+    invariant every unread in csv.table_of(reader.remaining(), ',') { records.has(unread) }
     invariant rows.size
         + csv.table_of(reader.remaining(), ',').count(record => not is_blank_record(record))
       == records[1..].count(record => not is_blank_record(record))
@@ -176,6 +183,10 @@ fn read_header(cells: [Text]) -> List<Text> {
 
 // A spreadsheet writes an empty row as a line of commas.
 fn is_empty_row(reader: csv.Reader) -> Bool { reader.row.all(text => text.is_blank()) }
+
+spec fn is_as_written(cells: [Text], written: [List<u8>]) -> Bool {
+  cells.size == written.size and every at, text in cells { text.bytes == written[at] }
+}
 
 spec fn is_blank_record(record: [List<u8>]) -> Bool {
   every bytes in record {
