@@ -1,9 +1,11 @@
 # Notes
 
 ## Open questions about the spec
-- **Is a sample's length what was drilled, or what was recovered?** Here it's what was drilled, from its top to its bottom. A 2 m sample of which 1.5 m came up weighs 2 m, and the loss shows in the zone's recovery.
+- **Is a sample's length what was drilled, or what was recovered?** Here it's what was drilled, from its top to its bottom. A 2 m sample of which 1.5 m came up weighs 2 m, and the loss shows in the zone's recovery. So 3 cm recovered from 3 m at a grade of 10, beside a full 3 m at 1, averages 5.5. By recovered length it would be 1.09.
 - **Where does the hole begin and end?** Here, at the top of the shallowest row and the bottom of the deepest, so it needn't begin at 0. Core that was lost at either end needs a row with nothing recovered.
-- **Does a refusal rule out one depth, or the change in the rock there?** Here, the change. Otherwise the next strongest proposal would nearly always be the same contact, one sample away.
+- **Does a refusal rule out one depth, or the change in the rock there?** Here, the change. Otherwise the next strongest proposal would nearly always be the same contact, one sample away. But a gradual contact can come back: with 1 m samples of hardness 10, 10, 10, 10, 50, 90, 90, 90, 90, refusing 4 m brings a proposal at 6 m, between like samples.
+- **Which depth is refused after a shift?** Here, the one that was proposed, so the depth on the screen may be offered next. It could be the one on the screen, or both.
+- **Is a file always one hole?** Here it is. A column of hole names is ignored, so two holes are joined if their depths don't overlap. Such a file could be refused.
 - **What is the minimum thickness?** Here the engineer chooses it at the start, and it's 2 m unless she does.
 
 ## Rules that must always hold
@@ -27,4 +29,4 @@
 - Rows and columns may be in any order, column names in any case, and other columns are ignored, even if they share a name or aren't UTF-8. A blank row is skipped. A reading is rounded to six places.
 - A file is refused, with the line, for a needed column that's missing or repeated, a row with too few or too many cells, overlapping rows, a part of a centimeter, more recovered than drilled, a reading where nothing was recovered, or a reading that's negative or not a number, such as a lab's -99 or <0.01.
 - A hole that's shorter than the minimum thickness is refused, and so is an `--out` file that already exists or can't be made. Both are refused before the review begins.
-- The exit code is 0 for a finished log, 1 for a problem with a file or the terminal, 2 for a wrong option and 130 after Ctrl-C.
+- The exit code is 0 for a finished log, 1 for a problem with a file or the terminal, 2 for a wrong option and 130 after Ctrl-C. A signal such as SIGTERM prints the log so far, and then ends the program with that signal.
