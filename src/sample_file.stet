@@ -90,6 +90,8 @@ fn fill_gaps(rows: [Row]) -> List<Sample> {
   for at in 1..rows.size {
     invariant samples.size > 0 and samples[samples.size - 1] == rows[at - 1].sample
     invariant every done in rows[..at] { samples.has(done.sample) }
+
+    // All that has been added is lost core, each time just above a row.
     invariant every index, one in samples {
       is_listed(one, rows)
         or (is_lost(one) and 0 < index < samples.size - 1 and is_listed(samples[index + 1], rows))
