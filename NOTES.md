@@ -1,25 +1,22 @@
 # Notes
 
 ## Open questions about the spec
-- **Is a sample's length what was drilled, or what was recovered?** Here it's what was drilled, from its top to its bottom. A 2 m sample of which 1.5 m came up weighs 2 m, and the loss shows in the zone's recovery. So 3 cm recovered from 3 m at a grade of 10, beside a full 3 m at 1, averages 5.5. By recovered length it would be 1.09.
-- **Where does the hole begin and end?** Here, at the top of the shallowest row and the bottom of the deepest, so it needn't begin at 0. Core that was lost at either end needs a row with nothing recovered.
-- **Does a refusal rule out one depth, or the change in the rock there?** Here, the change. Otherwise the next strongest proposal would nearly always be the same contact, one sample away. But a gradual contact can come back: with 1 m samples of hardness 10, 10, 10, 10, 50, 90, 90, 90, 90, refusing 4 m brings a proposal at 6 m, between like samples.
-- **Which depth is refused after a shift?** Here, the one that was proposed, so the depth on the screen may be offered next. It could be the one on the screen, or both.
 - **Is a file always one hole?** Here it is. A column of hole names is ignored, so two holes are joined if their depths don't overlap. Such a file could be refused.
-- **What is the minimum thickness?** Here the engineer chooses it at the start, and it's 2 m unless she does.
 
 ## Rules that must always hold
 1. My zones cover the hole exactly, in whole centimeters, with no gap and no overlap.
 2. No zone is thinner than my minimum, whatever I accept or shift.
 3. A boundary that I accepted stays where I put it, and there's none that I didn't accept.
-4. An average is weighted by sample length. Lost core and readings that weren't taken never count as zero.
+4. A sample weighs its drilled length in an average, however little of it was recovered. Lost core and readings that weren't taken never count as zero.
 5. A zone's recovery is the core that really came up from it.
 6. I'm always offered the strongest boundary that's left, and never one that I refused.
 
 ## Other rules
+- The hole runs from the top of its shallowest row to the bottom of its deepest, so it needn't begin at 0. Core that was lost at either end needs a row with nothing recovered.
+- The minimum thickness is chosen at the start, and is 2 m by default.
 - A stretch runs from one decision to the next, whether accepted or refused, and has at most one proposal. Its two sides are what's compared and drawn.
 - A proposal keeps the minimum thickness away from a refusal, as from a boundary. A shift may come closer to a refusal, but can't reach or pass it.
-- Refusing a shifted proposal refuses it at the depth where it was proposed.
+- Refusing a shifted proposal refuses it at the depth where it was proposed, so the depth on the screen may be offered next.
 - A boundary is always between two samples. A gap between rows counts as one sample.
 - Of equally strong boundaries, the shallowest comes first. So a contact in lost core is proposed at the top of the loss.
 - A measure that has no readings on one side adds nothing to a boundary's strength, and one that never varies in the hole is left out. A boundary of no strength isn't proposed.
