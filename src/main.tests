@@ -79,6 +79,52 @@ test "a mistake in the file is reported with its line" {
   expect main() == 1 and has_logged("line 2: recovered_m is more than was drilled")
 }
 
+// The file is refused before the review with just this message, and no log is printed or saved.
+fn check_refused(take file: List<u8>, message: Str) {
+  run_as_written()
+  Fs.files["core.csv"] = file
+  Env.arguments = ["core.csv", "--out", "log.csv"]
+  Stdin.after(1s, "qq")
+  expect main() == 1
+  expect Log.lines == ["rocklog: {message}"]
+  expect Stdout.out.is_empty() and Fs.files.keys() == ["core.csv"]
+}
+
+// The rows of the printed log, without its headings or the whole hole's row.
+fn printed_zones() -> List<Text> {
+  lines = plain_lines(Stdout.out.utf8_lossy())
+  headings = lines.find_last_where(line => line.ends_with("Copper")) else panic("there's no log")
+  copy lines[headings + 1..lines.size - 1]
+}
+
+test "two holes aren't joined into one" {
+  check_refused(
+    concat([
+      "hole_id,",
+      header,
+      "A,0,3,3,10,,\nA,3,6,3,10,,\nB,100,103,3,50,,\nB,103,106,3,50,,\n",
+    ]),
+    "line 4: this row is from hole B, but line 2 is from hole A",
+  )
+}
+
+test "two holes whose depths overlap are refused for their names" {
+  check_refused(
+    concat(["BHID,", header, ",0,3,3,10,,\nA,3,6,3,10,,\nB,0,3,3,50,,\n"]),
+    "line 4: this row is from hole B, but line 3 is from hole A",
+  )
+}
+
+test "one hole's name may be left blank, or differ in its case and the spaces around it" {
+  run_as_written()
+  rows = "DH1,A,0,3,3,10,,\n,A,3,6,3,10,,\n dh1 ,B,6,9,3,50,,\nDH1,B,9,12,3,50,,\n"
+  Fs.files["core.csv"] = concat(["Hole,tray,", header, rows])
+  Stdin.after(1s, "aq")
+  expect main() == 0
+  expect printed_zones()
+    == ["1 0.00 6.00 6.00 6.00 100.0 10.0 - -", "2 6.00 12.00 6.00 6.00 100.0 50.0 - -"]
+}
+
 test "other columns may share a name, and needn't be UTF-8" {
   run_as_written()
   degree_sign: [u8; 1] = [0xb0]  // as Excel saves it on Windows
