@@ -166,6 +166,62 @@ test "no other columns change what's read" (extras: List<Extra>) {
   ]
 }
 
+table Heading | text: Str   | names_hole: Bool {
+  hole        | "hole"      | true
+  hole_id     | " Hole_ID " | true
+  holeid      | "HoleId"    | true
+  bhid        | "BHID"      | true
+  dhid        | "dhid"      | true
+  other       | "hole_name" | false
+}
+
+// The ways to fill a cell. Those with the same number name the same hole, and 0 is no hole.
+table Spelling | bytes: [u8] | hole: Int | shown: Str {
+  empty        | ""          | 0         | ""
+  spaces       | " \u{a0}"   | 0         | ""
+  upper        | "DH 1"      | 1         | "DH 1"
+  lower        | "  dh 1 "   | 1         | "dh 1"
+  closed_up    | "DH1"       | 2         | "DH1"
+  upper_umlaut | "Ä"         | 3         | "Ä"
+  lower_umlaut | "ä"         | 4         | "ä"
+  windows_a    | [0xc4]      | 5         | `\x{c4}`
+  windows_o    | [0xd6]      | 6         | `\x{d6}`
+}
+
+type NamedRows = List<[Spelling; 2]> where 1 <= it.size <= 5
+
+// Compares each row with all those above it.
+fn first_clash(headings: [Heading], rows: NamedRows) -> Text? {
+  for at, row in rows {
+    for column, heading in headings {
+      here = row[column]
+      if not heading.names_hole or here.hole == 0 { continue }
+      above = rows[..at].find_where(
+        other => other[column].hole != 0 and other[column].hole != here.hole
+      ) else continue
+      return "line {at + 2}: this row is from hole {here.shown}, "
+        + "but line {above + 2} is from hole {rows[above][column].shown}"
+    }
+  }
+
+  none
+}
+
+test "a file is refused for its hole names just when a column has two of them" (
+  headings: [Heading; 2],
+  rows: NamedRows,
+) {
+  run_as_written()
+  var file = concat(["{headings[0].text},{header.trim()},{headings[1].text}\n"])
+  for at, row in rows {
+    file += concat([row[0].bytes, ",{2 * at},{2 * at + 2},2,10,,,", row[1].bytes, "\n"])
+  }
+
+  if first_clash(headings, rows) is some(message) { return check_refused(file, message) }
+  Fs.files["core.csv"] = file
+  expect load(cli.read<Options>("rocklog")).hole.samples.size == rows.size
+}
+
 test "it says so if there's no terminal" {
   Terminal.attached = false
   expect main() == 1 and has_logged("can't use the terminal")

@@ -132,6 +132,8 @@ fn read_rows(text: Str) -> List<Row> {
     }
   }
 
+  claim if succeeds { is_one_hole(records[0], records[1..]) }
+
   // The names come from the first record, and each sample's cells are a record, unchanged.
   claim before read_header(cells) { is_as_written(cells, records[0]) }
   claim before read_sample(record) {
@@ -191,10 +193,35 @@ spec fn is_as_written(cells: [Text], written: [List<u8>]) -> Bool {
 }
 
 spec fn is_blank_record(record: [List<u8>]) -> Bool {
-  every bytes in record {
-    every char in utf8_chars(bytes) { is_blank_char(char) }
+  every bytes in record { is_blank_cell(bytes) }
+}
+
+spec fn is_blank_cell(bytes: [u8]) -> Bool {
+  every char in utf8_chars(bytes) { is_blank_char(char) }
+}
+
+// No column of hole names has two different ones.
+spec fn is_one_hole(header: [List<u8>], records: [List<List<u8>>]) -> Bool {
+  every at, heading in header {
+    if is_hole_heading(folded(heading)) {
+      every one in records {
+        every other in records {
+          if has_name(one, at) and has_name(other, at) { folded(one[at]) == folded(other[at]) }
+        }
+      }
+    }
   }
 }
+
+spec fn is_hole_heading(name: [u8]) -> Bool {
+  name == "hole" or name == "hole_id" or name == "holeid" or name == "bhid" or name == "dhid"
+}
+
+spec fn has_name(record: [List<u8>], at: Int) -> Bool {
+  0 <= at < record.size and not is_blank_cell(record[at])
+}
+
+spec fn folded(bytes: [u8]) -> [u8] { bytes.trim().lower_ascii() }
 
 // Only a blank is a missing reading, and only a number is a reading. One of up to six places is
 // kept exactly.
