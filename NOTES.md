@@ -1,7 +1,7 @@
 # Notes
 
 ## Open questions about the spec
-- **Is a file always one hole?** Here it is. A column of hole names is ignored, so two holes are joined if their depths don't overlap. Such a file could be refused.
+None.
 
 ## Rules that must always hold
 1. My zones cover the hole exactly, in whole centimeters, with no gap and no overlap.
@@ -10,6 +10,7 @@
 4. A sample weighs its drilled length in an average, however little of it was recovered. Lost core and readings that weren't taken never count as zero.
 5. A zone's recovery is the core that really came up from it.
 6. I'm always offered the strongest boundary that's left, and never one that I refused.
+7. A file that names two holes in one of the hole columns never gives me a log.
 
 ## Other rules
 - The hole runs from the top of its shallowest row to the bottom of its deepest, so it needn't begin at 0. Core that was lost at either end needs a row with nothing recovered.
@@ -24,6 +25,7 @@
 - A number that doesn't fit on the screen ends in an ellipsis. The printed and saved logs are never cut.
 - A percentage of recovery is rounded down, so 100.0 means that nothing was lost.
 - Rows and columns may be in any order, column names in any case, and other columns are ignored, even if they share a name or aren't UTF-8. A blank row is skipped. A reading is rounded to six places.
+- Each hole column is checked by itself, even if two have the same heading. Names are compared byte for byte, apart from ASCII whitespace around them and the case of A to Z. The first row whose name differs from its column's first is the one reported, ahead of any overlap or any mistake in its numbers.
 - A file is refused, with the line, for a needed column that's missing or repeated, a row with too few or too many cells, overlapping rows, a part of a centimeter, more recovered than drilled, a reading where nothing was recovered, or a reading that's negative or not a number, such as a lab's -99 or <0.01.
 - A hole that's shorter than the minimum thickness is refused, and so is an `--out` file that already exists or can't be made. Both are refused before the review begins.
 - The exit code is 0 for a finished log, 1 for a problem with a file or the terminal, 2 for a wrong option and 130 after Ctrl-C. A signal such as SIGTERM prints the log so far, and then ends the program with that signal.

@@ -4,6 +4,7 @@
 import cli
 import io
 import screen_io { ScreenIo }
+import system
 import terminal
 import extra/term_ui as ui
 import ./app { App }
@@ -42,12 +43,13 @@ fn load(options: Options) -> Zoning {
     result.min_thickness == options.min_thickness.units
       and result.decisions.is_empty()
       and any io.read(_, _) returned bytes {
-        result.hole.samples == sample_file.parse(bytes.utf8_lossy())
+        result.hole.samples == sample_file.parse(system.decode_file_name(bytes))
       }
   }
 
-  // A note may be in any encoding. A number with a byte that isn't UTF-8 is still refused.
-  samples = sample_file.parse(io.read(options.file.path()).utf8_lossy()) catch e {
+  // A note or a hole's name may be in any encoding. Each byte that isn't UTF-8 gets a character of
+  // its own, so that two names stay different. A number with such a byte is still refused.
+  samples = sample_file.parse(system.decode_file_name(io.read(options.file.path()))) catch e {
     fail Failure { message: "{e}" }
   }
 

@@ -1,8 +1,15 @@
 // Reads a hole's samples from CSV.
 import csv
+import system { unquoted_line }
 import ./sample { Cm, Measure, Meters, Millionths, Reading, Sample }
 
 const columns: [Str] = ["from_m", "to_m", "recovered_m", "hardness", "fractures", "copper"]
+
+// These name the hole, and none is required.
+const hole_columns: [Str] = ["hole", "hole_id", "holeid", "bhid", "dhid"]
+
+// A hole's name, and the line that gives it.
+pub data HoleName { text: Text, line: Size }
 
 pub type Problem =
   | no_column(Text)
@@ -15,6 +22,7 @@ pub type Problem =
   | too_much_recovered
   | reading_without_core
   | overlap(other_line: Size)
+  | other_hole(name: Text, first: HoleName)
 
 pub data Invalid { line: Size, problem: Problem }
 
@@ -32,6 +40,10 @@ pub Invalid is Shown {
       :too_much_recovered => "recovered_m is more than was drilled"
       :reading_without_core => "no core was recovered, so the readings must be blank"
       :overlap(other_line) => "this sample overlaps the one on line {other_line}"
+      :other_hole(name, first) => {
+        (here, there) = (unquoted_line(name), unquoted_line(first.text))
+        "this row is from hole {here}, but line {first.line} is from hole {there}"
+      }
     }
 
     "line {@line}: {reason}"
@@ -148,8 +160,10 @@ fn read_rows(text: Str) -> List<Row> {
   var reader = csv.reader(text, ','), rows = List<Row>()
   if not reader.next() { fail Invalid { line: 1, problem: :no_column(columns[0]) } }
   names = read_header(reader.row) catch problem { fail Invalid { line: reader.line, problem } }
+  var holes = List<HoleName?>.filled(names.size, none)
 
   prove records.size > 0 and records[1..] == csv.table_of(reader.remaining(), ',')
+  spec var done = 1
   while reader.next() {
     invariant reader.separator_byte() == ',' and not reader.is_exact()
     invariant every unread in csv.table_of(reader.remaining(), ',') { records.has(unread) }
@@ -157,8 +171,20 @@ fn read_rows(text: Str) -> List<Row> {
         + csv.table_of(reader.remaining(), ',').count(record => not is_blank_record(record))
       == records[1..].count(record => not is_blank_record(record))
 
+    // Each record so far agrees with the first name in each column, and so with the others.
+    invariant 1 <= done <= records.size and records[done..] == csv.table_of(reader.remaining(), ',')
+    invariant holes.size == names.size
+    invariant every written in records[1..done] { is_from(holes, names, written) }
+
+    prove is_as_written(reader.row, records[done])
+    spec done += 1
     if is_empty_row(reader) { continue }
-    found = read_sample(Record { names, cells: reader.row }) catch problem {
+    found = {
+      if reader.row.size != names.size { fail Problem.wrong_cell_count }
+      record = Record { names, cells: reader.row }
+      check_hole(edit holes, record, reader.line)
+      read_sample(record)
+    } catch problem {
       fail Invalid { line: reader.line, problem }
     }
 
@@ -213,6 +239,19 @@ spec fn is_one_hole(header: [List<u8>], records: [List<List<u8>>]) -> Bool {
   }
 }
 
+// Wherever the record names a hole, it's the one that `holes` has for that column.
+spec fn is_from(holes: [HoleName?], names: [Text], record: [List<u8>]) -> Bool {
+  every at, bytes in record {
+    if at < holes.size and at < names.size { is_cell_from(holes[at], names[at], bytes) }
+  }
+}
+
+spec fn is_cell_from(hole: HoleName?, column: Str, bytes: [u8]) -> Bool {
+  if is_hole_heading(column.bytes) and not is_blank_cell(bytes) {
+    hole is some(name) and name.text.bytes.lower_ascii() == folded(bytes)
+  }
+}
+
 spec fn is_hole_heading(name: [u8]) -> Bool {
   name == "hole" or name == "hole_id" or name == "holeid" or name == "bhid" or name == "dhid"
 }
@@ -237,6 +276,26 @@ spec fn is_read_from(reading: Reading?, text: Str) -> Bool {
 // A row's cells, and the names of their columns.
 data Record { names: [Text], cells: [Text] }
 
+// `firsts` has the first hole that each column named, if it has named one yet.
+fn check_hole(edit firsts: List<HoleName?>, record: Record, line: Size) {
+  require firsts.size == record.names.size == record.cells.size
+  claim firsts.size == old firsts.size
+  claim every at, first in old firsts { first is none or firsts[at] == first }
+  claim if succeeds {
+    every at, text in record.cells { is_cell_from(firsts[at], record.names[at], text.bytes) }
+  }
+
+  for at, text in record.cells {
+    if not hole_columns.has(record.names[at]) or text.is_blank() { continue }
+    name = text.trim()
+    if firsts[at] is some(first) {
+      if name.lower_ascii() != first.text.lower_ascii() { fail Problem.other_hole(name, first) }
+    } else {
+      firsts[at] = HoleName { text: name, line }
+    }
+  }
+}
+
 fn read_sample(record: Record) -> Sample {
   claim if succeeds {
     Meters.read(cell(record, "from_m"))?.units == result.top
@@ -247,7 +306,6 @@ fn read_sample(record: Record) -> Sample {
       and is_read_from(result.reading(:copper), cell(record, "copper"))
   }
 
-  if record.cells.size != record.names.size { fail Problem.wrong_cell_count }
   top = read_length(record, "from_m")
   bottom = read_length(record, "to_m")
   recovered = read_length(record, "recovered_m")

@@ -57,6 +57,14 @@ test "an overlap names both lines" {
   }
 }
 
+test "a row from another hole is refused for that, whatever its numbers are" {
+  numbers = each("0,1,1,,,-99", "2,1,0,,,", ",,,,,")
+  expect parse("hole,{header}A,0,1,1,,,\nB,{numbers}") fails Invalid {
+    line: 3,
+    problem: :other_hole("B", _),
+  }
+}
+
 test "a file needs every column, and a sample" {
   expect parse("from_m,to_m\n0,1\n") fails Invalid { problem: :no_column("recovered_m"), .. }
   expect problem_in("") == :no_samples
