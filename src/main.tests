@@ -4,6 +4,7 @@ import sockets { FakeSignals }
 import system { FakeDisk, FakeEnv, FakeLog, FakeStdin, FakeStdout }
 import tasks
 import unix { FakeTerminal }
+import extra/tui
 import ./helpers { hardness_rows, header }
 import ./model { Drilling, Model }
 
@@ -23,6 +24,8 @@ with Env = FakeEnv { vars: Map(), arguments: ["core.csv"] },
 
 const second_zone =
   "   2    2.00  6.00      4.00         4.00  100.0      50.0          -       -\n"
+
+const twelve = header + hardness_rows([10, 10, 10, 10, 10, 10, 50, 50, 50, 50, 50, 50])
 
 fn has_logged(text: Str) -> Bool { Log.lines.any(line => line.contains(text)) }
 
@@ -375,4 +378,53 @@ test "a file that appears at --out during the review isn't replaced" {
     },
   )
   expect code == 1 and Fs.files["log.csv"] == "another log" and Stdout.out.contains(second_zone)
+}
+
+// What the terminal shows once this much more time has passed.
+fn screen_in(time: Duration) -> Text {
+  _ = tasks.sleep(time)
+  var pane = tui.Pane.new(Terminal.columns, Terminal.rows, 0)
+  _ = pane.push(Stdout.out)
+  plain_lines(pane.frame(0).text()).join("\n").trim()
+}
+
+fn resize_after(time: Duration, columns: Int, rows: Int) {
+  Terminal.after(time, columns, rows)
+  Signals.after(time, :winch)
+}
+
+test "a small window asks to be enlarged, and only Ctrl-C works there" {
+  run_as_written()
+  Fs.files["core.csv"] = copy twelve.bytes
+  (Terminal.columns, Terminal.rows) = each((80, 9), (80, 15), (59, 24))
+  Stdin.after(1s, "ar\x1b[Blqq")
+  Stdin.after(3s, "\x03")
+  expect tasks.all(() => main(), () => screen_in(2s)) == (130, "Enlarge the window to 60 by 16")
+  expect printed_zones() == ["1 0.00 12.00 12.00 12.00 100.0 30.0 - -"]
+}
+
+test "SIGTERM works in a small window too" {
+  run_as_written()
+  Stdin.after(1s, "a")
+  resize_after(2s, 80, 9)
+  Signals.after(3s, :term)
+  _ = main()
+  expect Terminal.mode is :normal and Signals.exit_signal == :term
+  expect Stdout.out.contains(second_zone)
+}
+
+test "a shift is still there once the window is large enough again" {
+  run_as_written()
+  Fs.files["core.csv"] = copy twelve.bytes
+  Stdin.after(1s, "\x1b[B")
+  resize_after(2s, 80, 9)
+  Stdin.after(3s, "a")
+  resize_after(4s, 60, 16)
+  Stdin.after(6s, "aqq")
+  (code, screen) = tasks.all(() => main(), () => screen_in(5s))
+  expect screen.contains("1 zone ") and screen.contains("Boundary at 7.00 m?")
+  expect screen.contains("\n6.00–7.00 100.0% 50.0") and screen.contains("\n7.00–8.00 100.0% 50.0")
+  expect code == 0
+  expect printed_zones()
+    == ["1 0.00 7.00 7.00 7.00 100.0 15.7 - -", "2 7.00 12.00 5.00 5.00 100.0 50.0 - -"]
 }
