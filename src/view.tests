@@ -9,6 +9,11 @@ fn three_rocks() -> App {
   App { review: Review.new(Zoning.new(core_from(rows), 200)) }
 }
 
+fn thirty_layers() -> App {
+  rows = hardness_rows(List.filled_by(30, at => at))
+  App { review: Review.new(Zoning.new(core_from(rows), 100)) }
+}
+
 fn render(edit session: ui.Session, edit state: App) -> Text {
   session.render((edit provider) => with ui.View = edit provider { show(edit state) }).text()
 }
@@ -42,11 +47,7 @@ test "a shift stops at a refusal, and refusing a shifted boundary names where it
 }
 
 test "a log that's longer than the screen scrolls to its last zone, and survives an undo there" {
-  var state = App {
-    review: Review.new(Zoning.new(core_from(hardness_rows(List.filled_by(30, at => at))), 100)),
-  }
-
-  var session = ui.Session.new((80, 24))
+  var state = thirty_layers(), session = ui.Session.new((80, 24))
   session.send_keys("a".repeat(29) + down.repeat(29))
   screen = render(edit session, edit state)
   expect screen.words().list().join(" ").contains("30 29.00 30.00 1.00 1.00 100.0 29.0 - -")
@@ -99,4 +100,65 @@ test "any core can be drawn at any size, after any keys" (
     session.send_event(events[choice % events.size])
     _ = render(edit session, edit state)
   }
+}
+
+table Key    | bytes: Str {
+  accept     | "a"
+  refuse     | "r"
+  undo       | "u"
+  up_arrow   | up
+  down_arrow | down
+  end        | "\x1b[F"
+  escape     | "\x1b"
+  zoom       | "z"
+  log        | "l"
+  finish     | "q"
+}
+
+table Window | size: (Int, Int) | request: Str? {
+  usual      | (80, 24)         | none
+  least      | (60, 16)         | none
+  narrow     | (59, 50)         | "Enlarge the window to 60 by 16"
+  short      | (200, 15)        | "Enlarge the window to 60 by 16"
+  tiny       | (14, 1)          | "Enlarge the wi"
+}
+
+// A time in one window, and what she presses there.
+data Spell { window: Window, keys: Keys }
+type Keys = List<Key> where it.size <= 5
+type Spells = List<Spell> where it.size <= 8
+
+test "a review goes as if the window had never been too small, and no key had been pressed there" (
+  accepted: u8,
+  spells: Spells,
+) {
+  var state = thirty_layers()
+  for _ in 0..accepted % 30 { state.accept() }
+  var session = ui.Session.new((80, 24))
+  var undisturbed = copy state, undisturbed_session = ui.Session.new((80, 24))
+  for spell in spells + [Spell { window: :usual, keys: [] }] {
+    screen = spend(spell, edit session, edit state)
+    if spell.window.request is some(request) {
+      expect screen.trim_end() == request
+    } else {
+      expect screen == spend(spell, edit undisturbed_session, edit undisturbed)
+    }
+
+    expect state == undisturbed and session.has_quit() == undisturbed_session.has_quit()
+    if session.has_quit() { return }
+  }
+}
+
+fn spend(spell: Spell, edit session: ui.Session, edit state: App) -> Text {
+  session.resize(spell.window.size)
+  for key in spell.keys { session.send_keys(key.bytes) }
+  render(edit session, edit state)
+}
+
+test "a log stays where she scrolled it while the window is too small" {
+  var state = thirty_layers(), session = ui.Session.new((80, 24))
+  session.send_keys(each("a".repeat(29), "a".repeat(25) + "l") + down.repeat(20) + up.repeat(3))
+  before = render(edit session, edit state)
+  _ = spend(Spell { window: each(:narrow, :short, :tiny), keys: [:end] }, edit session, edit state)
+  expect spend(Spell { window: :usual, keys: [] }, edit session, edit state) == before
 }
