@@ -11,6 +11,7 @@ None.
 5. A zone's recovery is the core that really came up from it.
 6. I'm always offered the strongest boundary that's left, and never one that I refused.
 7. A file that names two holes in one of the hole columns never gives me a log.
+8. No decision is made or taken back while the window is too small, which is under 60 columns or under 16 rows.
 
 ## Other rules
 - The hole runs from the top of its shallowest row to the bottom of its deepest, so it needn't begin at 0. Core that was lost at either end needs a row with nothing recovered.
@@ -22,6 +23,7 @@ None.
 - Of equally strong boundaries, the shallowest comes first. So a contact in lost core is proposed at the top of the loss.
 - A measure that has no readings on one side adds nothing to a boundary's strength, and one that never varies in the hole is left out. A boundary of no strength isn't proposed.
 - An average is rounded down to six places, which the CSV shows. Elsewhere it's rounded to the nearest tenth, or thousandth for copper, unless that would show a trace as zero.
+- Keys pressed in a small window are dropped, even Ctrl-Z. They work again once the review has been redrawn.
 - A number that doesn't fit on the screen ends in an ellipsis. The printed and saved logs are never cut.
 - A percentage of recovery is rounded down, so 100.0 means that nothing was lost.
 - Rows and columns may be in any order, column names in any case, and other columns are ignored, even if they share a name or aren't UTF-8. A blank row is skipped. A reading is rounded to six places.

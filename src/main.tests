@@ -293,9 +293,14 @@ fn plain_lines(text: Str) -> List<Text> {
   })
 }
 
+const tall_window = (80, 40)
+
 fn press(keys: Str, edit session: ui.Session, edit state: App) -> List<Text> {
   session.send_keys(keys)
-  frame = session.render((edit provider) => with ui.View = edit provider { view.show(edit state) })
+  frame = session.render((edit provider) => with ui.View = edit provider {
+    view.show(edit state, tall_window)
+  })
+
   plain_lines(frame.text())
 }
 
@@ -332,7 +337,7 @@ test "the printed, saved and on-screen logs have the zones that she saw and acce
 
   // She only knows the depths that the screen shows her. A refusal is kept as none.
   var state = App { review: Review.new(load(cli.read<Options>("rocklog"))) }
-  var session = ui.Session.new((80, 40)), decisions = List<Int?>()
+  var session = ui.Session.new(tall_window), decisions = List<Int?>()
   var screen = press("", edit session, edit state)
   for key in keys {
     if depth_offered(screen) is some(depth) {
@@ -381,12 +386,14 @@ test "a file that appears at --out during the review isn't replaced" {
 }
 
 // What the terminal shows once this much more time has passed.
-fn screen_in(time: Duration) -> Text {
+fn frame_in(time: Duration) -> tui.Frame {
   _ = tasks.sleep(time)
   var pane = tui.Pane.new(Terminal.columns, Terminal.rows, 0)
   _ = pane.push(Stdout.out)
-  plain_lines(pane.frame(0).text()).join("\n").trim()
+  pane.frame(0)
 }
+
+fn screen_in(time: Duration) -> Text { plain_lines(frame_in(time).text()).join("\n").trim() }
 
 fn resize_after(time: Duration, columns: Int, rows: Int) {
   Terminal.after(time, columns, rows)
@@ -401,6 +408,22 @@ test "a small window asks to be enlarged, and only Ctrl-C works there" {
   Stdin.after(3s, "\x03")
   expect tasks.all(() => main(), () => screen_in(2s)) == (130, "Enlarge the window to 60 by 16")
   expect printed_zones() == ["1 0.00 12.00 12.00 12.00 100.0 30.0 - -"]
+}
+
+test "Ctrl-Z doesn't leave the screen from a small window" {
+  run_as_written()
+  Terminal.rows = 9
+  Stdin.after(2s, "\x1a")
+  Stdin.after(4s, "\x03")
+  _ = tasks.all(
+    () => main(),
+    () => {
+      _ = tasks.sleep(1s)
+      written = Stdout.out.size
+      _ = tasks.sleep(2s)
+      expect Stdout.out.size == written
+    },
+  )
 }
 
 test "SIGTERM works in a small window too" {
@@ -427,4 +450,29 @@ test "a shift is still there once the window is large enough again" {
   expect code == 0
   expect printed_zones()
     == ["1 0.00 7.00 7.00 7.00 100.0 15.7 - -", "2 7.00 12.00 5.00 5.00 100.0 50.0 - -"]
+}
+
+test "a key that arrives between a resize and its signal decides nothing" {
+  run_as_written()
+  (before, after) = each((24, 9), (9, 24))
+  Terminal.rows = before
+  Terminal.after(1s, 80, after)
+  Stdin.after(2s, "a")
+  Signals.after(3s, :winch)
+  Stdin.after(4s, "\x03")
+  expect main() == 130 and printed_zones().size == 1
+}
+
+test "the log comes back from a small window with the same zone highlighted" {
+  run_as_written()
+  Fs.files["core.csv"] = concat([header, hardness_rows(List.filled_by(30, at => at))])
+  Env.arguments = ["core.csv", "-m", "1"]
+  Stdin.after(1s, "a".repeat(29) + "\x1b[B".repeat(20) + "\x1b[A".repeat(3))
+  resize_after(3s, 80, 9)
+  resize_after(4s, 80, 24)
+  Stdin.after(6s, "q")
+  (code, (before, after)) = tasks.all(() => main(), () => (frame_in(2s), frame_in(3s)))
+  expect code == 0 and after.text() == before.text()
+  expect ui.highlighted_text(after) == ui.highlighted_text(before)
+  expect ui.highlighted_text(after).contains("17.00 18.00")
 }

@@ -10,9 +10,17 @@ import ./review { Review }
 import ./sample { meters }
 import ./zoning { Zoning }
 
-pub fn show(edit state: App) {
+// The least room for the question, with a sample and an average on each side.
+const min_columns = 60
+const min_rows = 16
+
+// `window` is the terminal's columns and rows at this moment.
+pub fn show(edit state: App, window: (Int, Int)) {
   claim state.review.zoning.hole == old state.review.zoning.hole
   claim state.review.zoning.min_thickness == old state.review.zoning.min_thickness
+
+  // In a small window nothing changes, and the review can't be finished.
+  claim if window.0 < 60 or window.1 < 16 { identical(state, old state) and ui.quit never called }
 
   // Only her keys make a decision or take one back.
   claim if state.review.zoning.decisions != old state.review.zoning.decisions {
@@ -40,8 +48,39 @@ pub fn show(edit state: App) {
     question called and identical(accepting.review, old state.review)
   }
 
+  // A key can arrive between a resize and its redraw, so both sizes have to be large enough.
+  ui.with_size((columns, rows) => {
+    if has_room(window) and has_room((columns, rows)) {
+      show_review(edit state)
+    } else {
+      ask_for_room(state)
+    }
+  })
+}
+
+fn has_room(size: (Int, Int)) -> Bool { size.0 >= min_columns and size.1 >= min_rows }
+
+fn ask_for_room(state: App) {
+  ui.intercept_keys(event => event is not :key(:char('c'), :ctrl))  // Or Ctrl-Z would still work.
+  request = "Enlarge the window to {min_columns} by {min_rows}"
+  ui.canvas((edit frame) => frame.put(0, 0, request, Style {}))
+
+  // A table that's left out of a frame forgets how far it was scrolled. So it stays, with no
+  // height, and with its top row selected so that it has no reason to scroll.
+  if shown_proposal(state) is none {
+    (top, _) = ui.visible_items("zones")
+    ui.column(height: :fixed(0), () => { _ = log_table(state.review, top) })
+  }
+}
+
+// It's none while the log is shown.
+fn shown_proposal(state: App) -> Proposal? {
+  if state.wants_log { none } else { state.review.current() }
+}
+
+fn show_review(edit state: App) {
   ui.label(title(state.review.zoning), style: Style { reverse: true })
-  shown = if state.wants_log { none } else { state.review.current() }
+  shown = shown_proposal(state)
   ui.canvas(
     height: :fixed(overview.height + 1),
     (edit frame) => overview.draw(edit frame, state.review.zoning, shown),
@@ -105,17 +144,28 @@ fn percent(strength: Strength) -> Text {
 }
 
 fn log_page(edit state: App) {
+  state.selected_zone = log_table(state.review, state.selected_zone)
+  if not state.review.queue.is_empty()
+      and (ui.is_pressed(:char('l'), help: "back to the proposals") or ui.is_pressed(:escape)) {
+    state.toggle_log()
+  }
+
+  if ui.is_pressed(:char('q'), help: "finish") { ui.quit() }
+}
+
+// Returns the zone that's selected after any key.
+fn log_table(shown: Review, selected: Size) -> Size {
   // The table has a row for each zone, and the row with a zone's number has that zone's cells.
-  spec current = old state.review.zoning
+  spec current = shown.zoning
   claim before ui.table_list(count: rows) { rows == current.zones().size }
   claim before report.cells(name, source, span) {
     source.samples == current.hole.samples
       and any at, zone in current.zones() { name == decimal(at + 1) and span == zone }
   }
 
-  hole = state.review.zoning.hole
-  zones = state.review.zoning.zones()
-  waiting = state.review.queue.size
+  hole = shown.zoning.hole
+  zones = shown.zoning.zones()
+  waiting = shown.queue.size
   heading = if waiting == 0 {
     "Finished log: no proposals are left"
   } else {
@@ -123,22 +173,12 @@ fn log_page(edit state: App) {
   }
 
   columns = report.headings.map(text => ui.TableColumn { title: text, width: :fit, align: :right })
+  var now_selected = selected
   ui.panel(heading, () => {
-    state.selected_zone = ui.table_list(
-      "zones",
-      columns,
-      zones.size,
-      state.selected_zone,
-      (row, column) => {
-        ui.label(report.cells("{row + 1}", hole, zones[row])[column], align: :right)
-      },
-    )
+    now_selected = ui.table_list("zones", columns, zones.size, selected, (row, column) => {
+      ui.label(report.cells("{row + 1}", hole, zones[row])[column], align: :right)
+    })
   })
 
-  if waiting > 0
-      and (ui.is_pressed(:char('l'), help: "back to the proposals") or ui.is_pressed(:escape)) {
-    state.toggle_log()
-  }
-
-  if ui.is_pressed(:char('q'), help: "finish") { ui.quit() }
+  now_selected
 }

@@ -14,8 +14,10 @@ fn thirty_layers() -> App {
   App { review: Review.new(Zoning.new(core_from(rows), 100)) }
 }
 
-fn render(edit session: ui.Session, edit state: App) -> Text {
-  session.render((edit provider) => with ui.View = edit provider { show(edit state) }).text()
+fn render(edit session: ui.Session, edit state: App, window: (Int, Int) = (80, 24)) -> Text {
+  session
+    .render((edit provider) => with ui.View = edit provider { show(edit state, window) })
+    .text()
 }
 
 fn screen_after(keys: Str) -> Text {
@@ -93,12 +95,13 @@ test "any core can be drawn at any size, after any keys" (
   choices: List<u8>,
 ) {
   var state = App { review: Review.new(Zoning.new(core_of(pieces), 1)) }
-  var session = ui.Session.new((Int(columns), Int(rows)))
-  _ = render(edit session, edit state)
+  window = (Int(columns), Int(rows))
+  var session = ui.Session.new(window)
+  _ = render(edit session, edit state, window)
   for choice in choices.first_items(20) {
     events = session.active_events()
     session.send_event(events[choice % events.size])
-    _ = render(edit session, edit state)
+    _ = render(edit session, edit state, window)
   }
 }
 
@@ -152,7 +155,7 @@ test "a review goes as if the window had never been too small, and no key had be
 fn spend(spell: Spell, edit session: ui.Session, edit state: App) -> Text {
   session.resize(spell.window.size)
   for key in spell.keys { session.send_keys(key.bytes) }
-  render(edit session, edit state)
+  render(edit session, edit state, spell.window.size)
 }
 
 test "a log stays where she scrolled it while the window is too small" {
@@ -161,4 +164,5 @@ test "a log stays where she scrolled it while the window is too small" {
   before = render(edit session, edit state)
   _ = spend(Spell { window: each(:narrow, :short, :tiny), keys: [:end] }, edit session, edit state)
   expect spend(Spell { window: :usual, keys: [] }, edit session, edit state) == before
+  expect state.selected_zone == 17
 }
