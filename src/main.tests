@@ -446,6 +446,7 @@ test "a shift is still there once the window is large enough again" {
   Stdin.after(6s, "aqq")
   (code, screen) = tasks.all(() => main(), () => screen_in(5s))
   expect screen.contains("1 zone ") and screen.contains("Boundary at 7.00 m?")
+  expect screen.contains("\nDepth m Recov. Hardness Fractures Copper\n")
   expect screen.contains("\n6.00–7.00 100.0% 50.0") and screen.contains("\n7.00–8.00 100.0% 50.0")
   expect code == 0
   expect printed_zones()
