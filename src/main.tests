@@ -295,10 +295,15 @@ fn plain_lines(text: Str) -> List<Text> {
 
 const tall_window = (80, 40)
 
-fn press(keys: Str, edit session: ui.Session, edit state: App) -> List<Text> {
+fn press(
+  keys: Str,
+  edit session: ui.Session,
+  edit state: App,
+  window: (Int, Int) = tall_window,
+) -> List<Text> {
   session.send_keys(keys)
   frame = session.render((edit provider) => with ui.View = edit provider {
-    view.show(edit state, tall_window)
+    view.show(edit state, window)
   })
 
   plain_lines(frame.text())
@@ -369,6 +374,34 @@ test "the printed, saved and on-screen logs have the zones that she saw and acce
     "{headings}\n{shown.join("\n")}\nHole {hole.shown_row(whole.0, whole.1)}"
   )
   expect Fs.files["log.csv"].utf8_lossy().lines()[1..].join("\n") == saved.join("\n")
+}
+
+test "any allowed window has separate headings, the question and whole readings on each side" (
+  drilling: Drilling,
+  extra_columns: u8,
+  extra_rows: u8,
+) {
+  run_as_written()
+  hole = Model.new(drilling)
+  Fs.files["core.csv"] = copy hole.file.bytes
+  Env.arguments = ["core.csv", "-m", "0.01"]
+  var state = App { review: Review.new(load(cli.read<Options>("rocklog"))) }
+  window = (60 + each(0, 1, 2, 3, Int(extra_columns)), 16 + each(0, Int(extra_rows)))
+  var session = ui.Session.new(window)
+  screen = press("", edit session, edit state, window)
+  if not state.review.queue.is_empty() {
+    expect screen.has("Depth m Recov. Hardness Fractures Copper")
+    check_chart(screen, hole, depth_offered(screen) else panic("there's no question"))
+    expect screen.count(line => line.contains("–") and line[0].is_digit()) >= 2
+  }
+
+  // The log's headings may be cut short, but no word runs into the next.
+  log = press("l", edit session, edit state, window)
+  headings = log.first_where(line => line.contains("%")) else panic("there are no headings")
+  whole = "Zone From m To m Length m Recovered m % Hardness Fractures Copper"
+  for word in headings.words() {
+    expect whole.words().any(known => known.starts_with(word.trim_suffix("…")))
+  }
 }
 
 test "a file that appears at --out during the review isn't replaced" {
