@@ -24,7 +24,7 @@ None.
 - A measure that has no readings on one side adds nothing to a boundary's strength, and one that never varies in the hole is left out. A boundary of no strength isn't proposed.
 - An average is rounded down to six places, which the CSV shows. Elsewhere it's rounded to the nearest tenth, or thousandth for copper, unless that would show a trace as zero.
 - Keys pressed in a small window are dropped, even Ctrl-Z. They work again once the review has been redrawn.
-- A number that doesn't fit on the screen ends in an ellipsis. The printed and saved logs are never cut.
+- At every allowed size, a space at least separates the headings. A number, or a heading of the log, that doesn't fit on the screen ends in an ellipsis. The printed and saved logs are never cut.
 - A percentage of recovery is rounded down, so 100.0 means that nothing was lost.
 - Rows and columns may be in any order, column names in any case, and other columns are ignored, even if they share a name or aren't UTF-8. A blank row is skipped. A reading is rounded to six places.
 - Each hole column is checked by itself, even if two have the same heading. Names are compared byte for byte, apart from ASCII whitespace around them and the case of A to Z. The first row whose name differs from its column's first is the one reported, ahead of any overlap or any mistake in its numbers.

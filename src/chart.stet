@@ -110,15 +110,15 @@ fn draw_lines(edit frame: Frame, hole: Core, lines: [Line]) {
     )
   }
 
-  // The numbers get their room first, and the bars share what's left.
+  // The headings and the numbers get their room first, and the bars share what's left.
   values = Measure.all.map(
     measure => lines.map(line => report.reading_text(hole.average(line.span, measure), measure))
   )
   var left = label_width + recovery_width + 1
-  bar_width =
-    max(frame.columns - left - values.sum(texts => widest(texts) + 2), 0) / Measure.all.size
+  value_widths = values.map(texts => widest(texts))
+  bar_width = widest_bar(frame.columns - left, value_widths)
   for index, measure in Measure.all {
-    value_width = widest(values[index])
+    value_width = value_widths[index]
     frame.put(left, 0, measure.title, Style { color: color(measure), bold: true })
     for at, line in lines {
       put_marking_cut(edit frame, left, line.row, values[index][at].pad_start(value_width), Style {
@@ -127,8 +127,23 @@ fn draw_lines(edit frame: Frame, hole: Core, lines: [Line]) {
     }
 
     draw_bars(edit frame, hole, lines, measure, left + value_width + 1, bar_width)
-    left += value_width + bar_width + 2
+    left += column_width(measure, value_width, bar_width)
   }
+}
+
+// The widest that the bars can be if all the measures' columns are to fit in `room`.
+fn widest_bar(room: Int, value_widths: [Size]) -> Size {
+  for width in reverse 1..=room / Measure.all.size {
+    needed = Measure.all.sum(measure => column_width(measure, value_widths[Int(measure)], width))
+    if needed <= room { return width }
+  }
+
+  0
+}
+
+// A column holds its heading, or a number and its bar, and then a space.
+fn column_width(measure: Measure, value_width: Size, bar_width: Size) -> Int {
+  max(measure.title.char_count(), value_width + 1 + bar_width) + 1
 }
 
 // Bars start from zero, and the highest reading in view fills the width. Only a zero has no bar.
