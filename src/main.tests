@@ -225,6 +225,18 @@ test "a file is refused for its hole names just when a column has two of them" (
   expect load(cli.read<Options>("rocklog")).hole.samples.size == rows.size
 }
 
+test "a UTF-16 file is refused for its encoding" {
+  is_big_endian = each(true, false)
+  text = "\u{feff}" + twelve.replace("\n", each("\n", "\r\n"))
+  var file = List<u8>()
+  for char in text.chars {
+    unit = u16(Int(char))
+    if is_big_endian { file.put_be16(unit) } else { file.put_le16(unit) }
+  }
+
+  check_refused(file, "the file is UTF-16, so save it as CSV in UTF-8")
+}
+
 test "it says so if there's no terminal" {
   Terminal.attached = false
   expect main() == 1 and has_logged("can't use the terminal")
