@@ -237,6 +237,15 @@ test "a UTF-16 file is refused for its encoding" {
   check_refused(file, "the file is UTF-16, so save it as CSV in UTF-8")
 }
 
+test "a byte order mark makes any file UTF-16, but only at its start" (rest: List<u8>) {
+  mark: [u8; 2] = each([0xff, 0xfe], [0xfe, 0xff])
+  note = concat([mark, rest])
+  check_refused(note, "the file is UTF-16, so save it as CSV in UTF-8")
+  Fs.files["core.csv"] =
+    concat([header.trim(), ",", csv_line([note]), "0,2,2,,,,", csv_line([note])])
+  expect load(cli.read<Options>("rocklog")) succeeds
+}
+
 test "it says so if there's no terminal" {
   Terminal.attached = false
   expect main() == 1 and has_logged("can't use the terminal")
