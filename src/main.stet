@@ -47,9 +47,14 @@ fn load(options: Options) -> Zoning {
       }
   }
 
+  contents = io.read(options.file.path()) catch e { fail Failure { message: "{e}" } }
+  if contents is [0xff, 0xfe, ..] | [0xfe, 0xff, ..] {
+    fail Failure { message: "the file is UTF-16, so save it as CSV in UTF-8" }
+  }
+
   // A note or a hole's name may be in any encoding. Each byte that isn't UTF-8 gets a character of
   // its own, so that two names stay different. A number with such a byte is still refused.
-  samples = sample_file.parse(system.decode_file_name(io.read(options.file.path()))) catch e {
+  samples = sample_file.parse(system.decode_file_name(contents)) catch e {
     fail Failure { message: "{e}" }
   }
 
