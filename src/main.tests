@@ -246,6 +246,22 @@ test "a byte order mark makes any file UTF-16, but only at its start" (rest: Lis
   expect load(cli.read<Options>("rocklog")) succeeds
 }
 
+test "broken CSV is reported like any other mistake, with any advice" {
+  (row, message) = each(
+    (`0,1,1,"4,,`, "a quote isn't closed"),
+    (
+      `0,1,1,4",,`,
+      "an unquoted cell contains a quote (put the whole cell in quotes, and double any quote inside it)",
+    ),
+    (
+      `0,1,1,"4"5,,`,
+      "there's text after a cell's closing quote (a quote inside a quoted cell has to be doubled)",
+    ),
+    ("0,1,1,4\r,,", "a CR isn't followed by an LF (a line has to end in LF or CRLF)"),
+  )
+  check_refused(concat([header, row, "\n1,2,1,3,,\n"]), "line 2: {message}")
+}
+
 test "it says so if there's no terminal" {
   Terminal.attached = false
   expect main() == 1 and has_logged("can't use the terminal")
