@@ -85,10 +85,13 @@ test "a blank row is skipped, however many cells it has" {
   expect parse(header + each(" ", ",,", ",,,,,,,,") + "\n0,1,1,1,1,1").size == 1
 }
 
-test "a damaged file is read or refused, without a panic" (position: u8, byte: u8) {
+test "a damaged file is read, or refused with its line first" (position: u8, byte: u8) {
   var bytes = concat([header, "0,1.5,1.4,50,3,0.25\n2,3,0,,,\n3,4,1,20,9,1.5\n"])
-  bytes[Int(position) % bytes.size] = byte
-  _ = parse(bytes.utf8_lossy()) catch _ { return }
+  bytes[Int(position) % bytes.size] = each(byte, '"', '\r')
+  _ = parse(bytes.utf8_lossy()) catch e {
+    message: LogLine = "rocklog: {e}"
+    expect [1, 2, 3, 4, 5].any(line => "{message}".starts_with("rocklog: line {line}: "))
+  }
 }
 
 test "a row that's repeated, or lies inside another, is an overlap" {
