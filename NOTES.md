@@ -28,7 +28,7 @@ None.
 - A percentage of recovery is rounded down, so 100.0 means that nothing was lost.
 - Rows and columns may be in any order, column names in any case, and other columns are ignored, even if they share a name or aren't UTF-8. A blank row is skipped. A reading is rounded to six places.
 - Each hole column is checked by itself, even if two have the same heading. Names are compared byte for byte, apart from ASCII whitespace around them and the case of A to Z. The first row whose name differs from its column's first is the one reported, ahead of any overlap or any mistake in its numbers.
-- A file is refused, with the line, for a needed column that's missing or repeated, a row with too few or too many cells, overlapping rows, a part of a centimeter, more recovered than drilled, a reading where nothing was recovered, or a reading that's negative or not a number, such as a lab's -99 or <0.01.
+- A file is refused, with the line first, for broken CSV, a needed column that's missing or repeated, a row with too few or too many cells, overlapping rows, a part of a centimeter, more recovered than drilled, a reading where nothing was recovered, or a reading that's negative or not a number, such as a lab's -99 or <0.01.
 - A file that begins with either UTF-16 byte order mark is refused for its encoding.
 - A hole that's shorter than the minimum thickness is refused, and so is an `--out` file that already exists or can't be made. Both are refused before the review begins.
 - The exit code is 0 for a finished log, 1 for a problem with a file or the terminal, 2 for a wrong option and 130 after Ctrl-C. A signal such as SIGTERM prints the log so far, and then ends the program with that signal.

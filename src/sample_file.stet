@@ -12,6 +12,7 @@ const hole_columns: [Str] = ["hole", "hole_id", "holeid", "bhid", "dhid"]
 pub data HoleName { text: Text, line: Size }
 
 pub type Problem =
+  | broken_csv(csv.ErrorKind)
   | no_column(Text)
   | repeated_column(Text)
   | no_samples
@@ -29,6 +30,7 @@ pub data Invalid { line: Size, problem: Problem }
 pub Invalid is Shown {
   fn text(self) -> LogLine {
     reason: LogLine = match @problem {
+      :broken_csv(kind) => "{kind.message()}{advice(kind)}"
       :no_column(name) => "there's no column called {name}"
       :repeated_column(name) => "more than one column is called {name}"
       :no_samples => "there are no samples below the header"
@@ -50,17 +52,29 @@ pub Invalid is Shown {
   }
 }
 
+// The library only gives its advice in a message that doesn't begin with the line.
+table advice(kind: csv.ErrorKind) -> LogLine {
+  :bare_quote       => " (put the whole cell in quotes, and double any quote inside it)"
+  :text_after_quote => " (a quote inside a quoted cell has to be doubled)"
+  :bare_cr          => " (a line has to end in LF or CRLF)"
+  else              => ""
+}
+
 type Row { line: Size, sample: Sample }
 
 // Returns the samples from the top down. A gap between rows becomes a sample of lost core.
-pub fn parse(text: Str) -> List<Sample> {
+pub fn parse(text: Str) -> List<Sample> fails Invalid {
   claim if succeeds { result.size > 0 and sample.is_unbroken(result) }
   claim if succeeds { is_hole_of(result, read_rows(text)) }
 
   // A file of sound rows is only refused if it has none, or if two of them overlap.
   claim if read_rows(text) returns rows { succeeds == (rows.size > 0 and are_apart(rows)) }
 
-  fill_gaps(read_rows(text).sorted_by(row => row.sample.top))
+  listed = read_rows(text) catch csv.ParseError(e) {
+    fail Invalid { line: e.line, problem: :broken_csv(e.kind) }
+  }
+
+  fill_gaps(listed.sorted_by(row => row.sample.top))
 }
 
 // Every row is kept as it was read. All that's added is lost core, and never at an end of the hole
