@@ -45,6 +45,17 @@ test "finishing early keeps what she accepted, and leaves out the boundary that'
   expect Fs.files["log.csv"].ends_with("2,2.00,6.00,4.00,4.00,100.0,50.000000,,\r\n")
 }
 
+test "the minimum thickness is 2 m unless she chooses another" {
+  run_as_written()
+  rows = "0,1.99,1.99,10,,\n1.99,2,0.01,50,,\n2,2.01,0.01,50,,\n2.01,6,3.99,50,,\n"
+  Fs.files["core.csv"] = concat([header, rows])
+  Stdin.after(2s, "\x1b[A")
+  Stdin.after(4s, "qq")
+  (code, (first, after_up)) = tasks.all(() => main(), () => (screen_in(1s), screen_in(2s)))
+  expect first.contains("Boundary at 2.00 m?") and after_up.contains("Boundary at 2.00 m?")
+  expect after_up.contains("That would make a zone thinner than 2.00 m.") and code == 0
+}
+
 test "the minimum thickness can be chosen" {
   run_as_written()
   Env.arguments = ["core.csv", "--min-thickness", "2.5"]
