@@ -144,6 +144,14 @@ fn percent(strength: Strength) -> Text {
 }
 
 fn log_page(edit state: App) {
+  // The table has a row for each zone, and the row with a zone's number has that zone's cells.
+  spec current = old state.review.zoning
+  claim before ui.table_list(count: rows) { rows == current.zones().size }
+  claim before report.cells(name, source, span) {
+    source.samples == current.hole.samples
+      and any at, zone in current.zones() { name == decimal(at + 1) and span == zone }
+  }
+
   state.selected_zone = log_table(state.review, state.selected_zone)
   if not state.review.queue.is_empty()
       and (ui.is_pressed(:char('l'), help: "back to the proposals") or ui.is_pressed(:escape)) {
@@ -155,14 +163,6 @@ fn log_page(edit state: App) {
 
 // Returns the zone that's selected after any key.
 fn log_table(shown: Review, selected: Size) -> Size {
-  // The table has a row for each zone, and the row with a zone's number has that zone's cells.
-  spec current = shown.zoning
-  claim before ui.table_list(count: rows) { rows == current.zones().size }
-  claim before report.cells(name, source, span) {
-    source.samples == current.hole.samples
-      and any at, zone in current.zones() { name == decimal(at + 1) and span == zone }
-  }
-
   hole = shown.zoning.hole
   zones = shown.zoning.zones()
   waiting = shown.queue.size
