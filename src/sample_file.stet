@@ -115,6 +115,8 @@ fn fill_gaps(rows: [Row]) -> List<Sample> {
   var samples: List<Sample> = [first.sample]
   for at in 1..rows.size {
     invariant samples.size > 0 and samples[samples.size - 1] == rows[at - 1].sample
+
+    // No row so far has been left out.
     invariant every done in rows[..at] { samples.has(done.sample) }
 
     // All that has been added is lost core, each time just above a row.
