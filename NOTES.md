@@ -5,25 +5,33 @@ None.
 
 ## Rules that must always hold
 1. My zones cover the hole exactly, in whole centimeters, with no gap and no overlap.
-2. No zone is thinner than my minimum, whatever I accept or shift.
-3. A boundary that I accepted stays where I put it, and there's none that I didn't accept.
+2. No zone is thinner than my minimum, whatever I accept, shift, place, move, take out or undo.
+3. A boundary that I accepted stays where it is until I move it, take it out or undo it, and there's none that I didn't accept.
 4. A sample weighs its drilled length in an average, however little of it was recovered. Lost core and readings that weren't taken never count as zero.
 5. A zone's recovery is the core that really came up from it.
-6. I'm always offered the strongest boundary that's left, and never one that I refused.
+6. I'm always offered the strongest boundary that's left, and never one whose refusal still stands.
 7. A file that names two holes in one of the hole columns never gives me a log.
 8. No decision is made or taken back while the window is too small, which is under 60 columns or under 16 rows.
+9. A change touches only the depths that I chose, and `u` brings back exactly the decisions and proposals from before it, however many changes I take back.
 
 ## Other rules
 - The hole runs from the top of its shallowest row to the bottom of its deepest, so it needn't begin at 0. Core that was lost at either end needs a row with nothing recovered.
 - The minimum thickness is chosen at the start, and is 2 m by default.
-- A stretch runs from one decision to the next, whether accepted or refused, and has at most one proposal. Its two sides are what's compared and drawn.
+- A stretch runs from one decision to the next, whether accepted or refused, and has at most one proposal. That proposal's two sides are what's compared and drawn.
 - A proposal keeps the minimum thickness away from a refusal, as from a boundary. A shift may come closer to a refusal, but can't reach or pass it.
 - Refusing a shifted proposal refuses it at the depth where it was proposed, so the depth on the screen may be offered next.
 - A boundary is always between two samples. A gap between rows counts as one sample.
 - Of equally strong boundaries, the shallowest comes first. So a contact in lost core is proposed at the top of the loss.
-- A measure that has no readings on one side adds nothing to a boundary's strength, and one that never varies in the hole is left out. A boundary of no strength isn't proposed.
+- A measure that has no readings on one side adds nothing to a boundary's strength, and one that never varies in the hole is left out. A boundary of no strength isn't proposed. Any strength under 0.1%, even none, is shown as `<0.1%`.
 - An average is rounded down to six places, which the CSV shows. Elsewhere it's rounded to the nearest tenth, or thousandth for copper, unless that would show a trace as zero.
 - Keys pressed in a small window are dropped, even Ctrl-Z. They work again once the review has been redrawn.
+- Ctrl-Z is also dropped while a depth is being asked for, and while a boundary is being carried.
+- Esc and a key that follows at once are two keys. So Alt and a letter act as Esc and that letter.
+- A typed depth goes by its value, so `3.`, `.5` and `103.500` will do. It may be of any length, and its end stays in view. The message about a wrong one stays until the question closes.
+- Carrying a boundary onto another, or onto an end of the hole, counts as making a zone too thin.
+- A refusal that was replaced only comes back by `u`, and not when its boundary is moved away or taken out.
+- `u` brings a proposal back unshifted. From the log it returns to the cursor if there is one, or else to any proposals.
+- The log on the screen chooses its columns by all of its zones, so scrolling doesn't change them. If it's still too wide, its averages are cut before its depths.
 - At every allowed size, a space at least separates the headings. A number, or a heading of the log, that doesn't fit on the screen ends in an ellipsis. The printed and saved logs are never cut.
 - A percentage of recovery is rounded down, so 100.0 means that nothing was lost.
 - Rows and columns may be in any order, column names in any case, and other columns are ignored, even if they share a name or aren't UTF-8. A blank row is skipped. A reading is rounded to six places.
