@@ -3,7 +3,7 @@ import ./chart { Zoom }
 import ./report { depth_text }
 import ./review { Direction, Review }
 import ./sample { meters }
-import ./zoning { Decision }
+import ./zoning { Change }
 
 pub data App {
   review: Review,
@@ -16,8 +16,7 @@ pub data App {
 pub fn App.accept(edit self) {
   // It accepts the boundary that's on the screen.
   claim if (old @review).current() returns some(shown) {
-    @review.zoning.decisions
-      == old @review.zoning.decisions + [Decision { edge: shown.edge, verdict: :accepted }]
+    @review.zoning.has_set(old @review.zoning, shown.edge, :accepted)
   }
 
   proposal = @review.current() else return
@@ -27,8 +26,7 @@ pub fn App.accept(edit self) {
 
 pub fn App.refuse(edit self) {
   claim if (old @review.queue).first() is some(proposed) {
-    @review.zoning.decisions
-      == old @review.zoning.decisions + [Decision { edge: proposed.edge, verdict: :refused }]
+    @review.zoning.has_set(old @review.zoning, proposed.edge, :refused)
   }
 
   proposal = @review.queue.first() else return
@@ -54,18 +52,25 @@ pub fn App.shift(edit self, direction: Direction) {
 }
 
 pub fn App.undo(edit self) {
-  spec made = old @review.zoning.decisions
-  claim if made.is_empty() {
+  claim if (old @review.zoning.changes).is_empty() {
     identical(@review, old @review)
   } else {
-    @review.zoning.decisions == made[..made.size - 1]
+    (old @review.zoning).follows(@review.zoning)
   }
 
-  if @review.undo() is some(decision) {
-    @notice = "{@depth(decision.edge)} is no longer {decision.verdict.name}."
+  if @review.undo() is some(change) {
+    @notice = @undone_text(change)
     @wants_log = false
   } else {
     @notice = "There's nothing to undo."
+  }
+}
+
+fn App.undone_text(self, change: Change) -> Text {
+  match (change.was, change.now) {
+    (some(verdict), _) => "{@depth(change.edge)} is {verdict.name} again."
+    (none, some(verdict)) => "{@depth(change.edge)} is no longer {verdict.name}."
+    (none, none) => panic("a change makes a difference")
   }
 }
 

@@ -2,7 +2,7 @@
 import ./contrast { Proposal, Scale }
 import ./core { Span }
 import ./sample { Cm }
-import ./zoning { Decision, Zoning }
+import ./zoning { Change, Zoning }
 
 pub table Direction | step: Int {
   up                | -1
@@ -131,7 +131,7 @@ pub fn Review.current(self) -> Proposal? {
 pub fn Review.accept(edit self) {
   require not @queue.is_empty()
   spec edge = (old @queue)[0].edge + old @shift
-  claim @zoning.decisions == old @zoning.decisions + [Decision { edge, verdict: :accepted }]
+  claim @zoning.has_set(old @zoning, edge, :accepted)
   claim @shift == 0
 
   @zoning.accept(@queue[0].edge + @shift)
@@ -143,18 +143,17 @@ pub fn Review.accept(edit self) {
 pub fn Review.refuse(edit self) {
   require not @queue.is_empty()
   spec edge = (old @queue)[0].edge
-  claim @zoning.decisions == old @zoning.decisions + [Decision { edge, verdict: :refused }]
+  claim @zoning.has_set(old @zoning, edge, :refused)
   claim @shift == 0
 
   @zoning.refuse(@queue[0].edge)
   (@queue, @shift) = (proposals(@zoning, @scale), 0)
 }
 
-// Takes back the latest decision, and returns it.
-pub fn Review.undo(edit self) -> Decision? {
-  claim old @zoning.decisions
-    == if result is some(last) { @zoning.decisions + [last] } else { @zoning.decisions }
-  claim (result is none) == (old @zoning.decisions).is_empty()
+// Takes back the latest change, and returns it.
+pub fn Review.undo(edit self) -> Change? {
+  claim if result is not none { (old @zoning).follows(@zoning) }
+  claim result == (old @zoning.changes).last()
   claim if result is none { identical(self, old self) } else { @shift == 0 }
 
   undone = try @zoning.undo()

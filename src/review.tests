@@ -97,15 +97,20 @@ test "whatever she does, she's offered the strongest, and the zones are the ones
   steps: List<Step>,
 ) {
   start = Zoning.new(core_of(pieces), min_thickness) catch zoning.HoleTooShort(_) { return }
-  var review = Review.new(start), made = List<Decision>()
+  var review = Review.new(start), made = List<Change>()
   for step in steps {
     match step {
       :accept => {
-        made.push(Decision { edge: review.current()?.edge else continue, verdict: :accepted })
+        made.push(Change { edge: review.current()?.edge else continue, was: none, now: :accepted })
         review.accept()
       }
       :refuse => {
-        made.push(Decision { edge: review.queue.first()?.edge else continue, verdict: :refused })
+        made.push(Change {
+          edge: review.queue.first()?.edge else continue,
+          was: none,
+          now: :refused,
+        })
+
         review.refuse()
       }
       :undo => expect review.undo() == made.pop()
@@ -113,7 +118,7 @@ test "whatever she does, she's offered the strongest, and the zones are the ones
     }
 
     expect review.queue.first()?.edge == slow_strongest(review, made.map(one => one.edge))
-    accepted = made.filter(one => one.verdict is :accepted).map(one => one.edge).sorted()
+    accepted = made.filter(one => one.now == :accepted).map(one => one.edge).sorted()
     zones = review.zoning.zones()
     expect zones[1..].map(zone => zone.start) == accepted
     expect zones.all(zone => start.hole.thickness(zone) >= min_thickness)

@@ -23,7 +23,7 @@ pub fn show(edit state: App, window: (Int, Int)) {
   claim if window.0 < 60 or window.1 < 16 { identical(state, old state) and ui.quit never called }
 
   // Only her keys make a decision or take one back.
-  claim if state.review.zoning.decisions != old state.review.zoning.decisions {
+  claim if state.review.zoning != old state.review.zoning {
     App.accept called or App.refuse called or App.undo called
   }
 

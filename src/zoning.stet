@@ -4,17 +4,22 @@ import ./core { Core, Span }
 import ./sample { Cm, Sample }
 
 pub type Verdict = accepted | refused
-pub data Decision { edge: Size, verdict: Verdict }
+
+// What one change did to the decision at an edge, which is enough to take it back.
+pub data Change { edge: Size, was: Verdict?, now: Verdict? }
 
 pub data HoleTooShort { length: Cm }
 
-// `decisions` has the oldest first.
+// `changes` are those that she hasn't taken back, oldest first, and `decisions` is what they leave.
 pub type Zoning {
   pub readonly hole: Frozen<Core>,
   pub readonly min_thickness: Cm,
-  pub readonly decisions: List<Decision>,
+  pub readonly changes: List<Change> = [],
+  pub readonly decisions: Map<Size, Verdict> = Map(),
 }
-  claim every decision in @decisions { 0 < decision.edge < @hole.samples.size }
+  claim every edge: Size { @decisions.get(edge) == verdict_after(@changes, edge) }
+  claim is_sound(@changes, @hole.samples, @min_thickness)
+  claim every edge, _ in @decisions { 0 < edge < @hole.samples.size }
   claim every upper in 0..@hole.samples.size {
     every lower in upper + 1..=@hole.samples.size {
       if @is_boundary(upper) and @is_boundary(lower) { @distance(upper, lower) >= @min_thickness }
@@ -22,11 +27,50 @@ pub type Zoning {
   }
   claim every method { @hole == old @hole and @min_thickness == old @min_thickness }
 
+spec fn verdict_after(changes: [Change], edge: Int) -> Verdict? {
+  latest = try changes.last()
+  if edge == latest.edge { latest.now } else { verdict_after(changes[..changes.size - 1], edge) }
+}
+
+// Each change knows what it replaced, and left zones that are allowed. So it's safe to take back
+// any number of them.
+spec fn is_sound(changes: [Change], samples: [Sample], min_thickness: Int) -> Bool {
+  if not leaves_allowed_zones(changes, samples, min_thickness) { return false }
+  latest = changes.last() else return true
+  earlier = changes[..changes.size - 1]
+  latest.was == verdict_after(earlier, latest.edge) and is_sound(earlier, samples, min_thickness)
+}
+
+// Every decision is inside the hole, and no two boundaries are closer than the minimum.
+spec fn leaves_allowed_zones(changes: [Change], samples: [Sample], min_thickness: Int) -> Bool {
+  (every edge: Size {
+    verdict_after(changes, edge) is none or 0 < edge < samples.size
+  })
+    and every upper in 0..samples.size {
+      every lower in upper + 1..=samples.size {
+        if (upper == 0 or verdict_after(changes, upper) == :accepted)
+            and (lower == samples.size or verdict_after(changes, lower) == :accepted) {
+          samples[lower - 1].bottom - samples[upper].top >= min_thickness
+        }
+      }
+    }
+}
+
+// Just one change has been made since `earlier`.
+pub spec fn Zoning.follows(self, earlier: Zoning) -> Bool {
+  @changes.last() is some(latest) and @changes == earlier.changes + [latest]
+}
+
+// The one change since `earlier` left this verdict at the edge, and touched no other.
+pub spec fn Zoning.has_set(self, earlier: Zoning, edge: Int, verdict: Verdict?) -> Bool {
+  @follows(earlier) and every other: Size {
+    @verdict(other) == if other == edge { verdict } else { earlier.verdict(other) }
+  }
+}
+
 // The ends of the hole count as boundaries.
-pub spec fn Zoning.is_boundary(self, edge: Int) -> Bool {
-  edge == 0
-    or edge == @hole.samples.size
-    or any decision in @decisions { decision.edge == edge and decision.verdict is :accepted }
+pub spec fn Zoning.is_boundary(self, edge: Size) -> Bool {
+  edge == 0 or edge == @hole.samples.size or @verdict(edge) == :accepted
 }
 
 pub spec fn Zoning.distance(self, upper: Int, lower: Int) -> Int {
@@ -36,12 +80,12 @@ pub spec fn Zoning.distance(self, upper: Int, lower: Int) -> Int {
 // Nothing has been accepted or refused inside the stretch.
 pub spec fn Zoning.is_undecided(self, stretch: Span) -> Bool {
   stretch.end <= @hole.samples.size
-    and every decision in @decisions { not (stretch.start < decision.edge < stretch.end) }
+    and every edge, _ in @decisions { not (stretch.start < edge < stretch.end) }
 }
 
 // The ends of the hole count as decided.
-pub spec fn Zoning.is_decided(self, edge: Int) -> Bool {
-  edge == 0 or edge == @hole.samples.size or any decision in @decisions { decision.edge == edge }
+pub spec fn Zoning.is_decided(self, edge: Size) -> Bool {
+  edge == 0 or edge == @hole.samples.size or @decisions.has(edge)
 }
 
 // The span runs from one decision to the next.
@@ -62,30 +106,52 @@ pub fn Zoning.new(take hole: Core, min_thickness: Cm) -> Zoning {
   claim if succeeds {
     result.hole.samples == (old hole).samples
       and result.decisions.is_empty()
+      and result.changes.is_empty()
       and result.min_thickness == min_thickness
   }
 
   length = hole.thickness(hole.whole())
   if length < min_thickness { fail HoleTooShort { length } }
-  Zoning { hole: Frozen.of(hole), min_thickness, decisions: [] }
+  Zoning { hole: Frozen.of(hole), min_thickness }
 }
 
 pub fn Zoning.accept(edit self, edge: Size) {
-  proved require 0 < edge < @hole.samples.size and @has_room(edge)
-  claim @decisions == old @decisions + [Decision { edge, verdict: :accepted }]
+  proved require 0 < edge < @hole.samples.size and not @is_boundary(edge) and @has_room(edge)
+  claim @has_set(old self, edge, :accepted)
 
-  @decisions.push(Decision { edge, verdict: :accepted })
+  @apply(Change { edge, was: @decisions.get(edge), now: :accepted })
 }
 
 pub fn Zoning.refuse(edit self, edge: Size) {
-  proved require 0 < edge < @hole.samples.size
-  claim @decisions == old @decisions + [Decision { edge, verdict: :refused }]
+  proved require edge < @hole.samples.size and not @is_decided(edge)
+  claim @has_set(old self, edge, :refused)
 
-  @decisions.push(Decision { edge, verdict: :refused })
+  @apply(Change { edge, was: none, now: :refused })
 }
 
-// Takes back the latest decision, and returns it.
-pub fn Zoning.undo(edit self) -> Decision? { @decisions.pop() }
+fn Zoning.apply(edit self, change: Change) {
+  proved require is_sound(@changes + [change], @hole.samples, @min_thickness)
+
+  set(edit @decisions, change.edge, change.now)
+  @changes.push(change)
+}
+
+// Takes back the latest change, and returns it.
+pub fn Zoning.undo(edit self) -> Change? {
+  claim result == (old @changes).last()
+  claim if result is none { identical(self, old self) } else { (old self).follows(self) }
+
+  change = try @changes.pop()
+  set(edit @decisions, change.edge, change.was)
+  change
+}
+
+fn set(edit decisions: Map<Size, Verdict>, edge: Size, verdict: Verdict?) {
+  if verdict is some(given) { decisions[edge] = given } else { decisions.swap_remove(edge) }
+}
+
+// It's none if the edge is undecided.
+pub fn Zoning.verdict(self, edge: Size) -> Verdict? { @decisions.get(edge) }
 
 // A boundary at this edge would be at least the minimum thickness from every other.
 pub spec fn Zoning.has_room(self, edge: Int) -> Bool {
@@ -102,9 +168,7 @@ pub fn Zoning.can_accept(self, edge: Size) -> Bool {
 
   @is_clear_of(edge, 0)
     and @is_clear_of(edge, @hole.samples.size)
-    and @decisions.all(
-      decision => decision.verdict is :refused or @is_clear_of(edge, decision.edge)
-    )
+    and @decisions.all((other, verdict) => verdict is :refused or @is_clear_of(edge, other))
 }
 
 fn Zoning.is_clear_of(self, edge: Size, other: Size) -> Bool {
@@ -115,7 +179,7 @@ fn Zoning.is_clear_of(self, edge: Size, other: Size) -> Bool {
 }
 
 pub fn Zoning.edges(self, verdict: Verdict) -> List<Size> {
-  @decisions.filter(decision => decision.verdict == verdict).map(decision => decision.edge)
+  @decisions.keys().filter(edge => @verdict(edge) == verdict)
 }
 
 // The zones, from the top down.
@@ -143,7 +207,7 @@ pub fn Zoning.stretches(self) -> List<Span> {
     if @is_stretch(span) { result.has(span) }
   }
 
-  divide(@hole.samples.size, @decisions.map(decision => decision.edge))
+  divide(@hole.samples.size, @decisions.keys())
 }
 
 fn divide(end: Size, cuts: [Size]) -> List<Span> {

@@ -33,6 +33,6 @@ test "undo takes back the latest decision only" {
   expect zoning.undo() is none
   zoning.accept(7)
   zoning.accept(2)
-  expect zoning.undo() == Decision { edge: 2, verdict: :accepted }
+  expect zoning.undo() == Change { edge: 2, was: none, now: :accepted }
   expect ends(zoning.zones()) == [7, 10]
 }
