@@ -1,4 +1,4 @@
-// The queue of proposals, which is worked out again after each of the engineer's decisions.
+// The queue of proposals, which is worked out again after each of the engineer's changes.
 import ./contrast { Proposal, Scale }
 import ./core { Span }
 import ./sample { Cm }
@@ -147,6 +147,32 @@ pub fn Review.refuse(edit self) {
   claim @shift == 0
 
   @zoning.refuse(@queue[0].edge)
+  (@queue, @shift) = (proposals(@zoning, @scale), 0)
+}
+
+// Accepts a boundary of her own, whether or not it would be proposed.
+pub fn Review.place(edit self, edge: Size) {
+  require @zoning.verdict(edge) != :accepted and 0 < edge < @zoning.hole.samples.size
+  require @zoning.can_accept(edge)
+  claim @zoning.has_set(old @zoning, edge, :accepted) and @shift == 0
+
+  @zoning.accept(edge)
+  (@queue, @shift) = (proposals(@zoning, @scale), 0)
+}
+
+pub fn Review.take_out(edit self, edge: Size) {
+  require @zoning.verdict(edge) is not none
+  claim @zoning.has_set(old @zoning, edge, none) and @shift == 0
+
+  @zoning.take_out(edge)
+  (@queue, @shift) = (proposals(@zoning, @scale), 0)
+}
+
+pub fn Review.move_boundary(edit self, from: Size, to: Size) {
+  require @zoning.verdict(from) == :accepted and to != from and @zoning.can_move(from, to)
+  claim @zoning.has_moved(old @zoning, from, to) and @shift == 0
+
+  @zoning.move(from, to)
   (@queue, @shift) = (proposals(@zoning, @scale), 0)
 }
 

@@ -1,4 +1,5 @@
 import ./helpers { PieceLength, Pieces, core_from, core_of, hardness_rows }
+import ./zoning { Verdict }
 
 const three_rocks = [10, 10, 10, 10, 90, 90, 90, 90, 80, 80, 80, 80]
 
@@ -89,7 +90,83 @@ fn slow_strongest(review: Review, decided: [Size]) -> Size? {
   best
 }
 
-type Step = accept | refuse | undo | shift(Direction)
+// A step's numbers choose among the edges, or the decisions, that it could apply to.
+type Step = accept | refuse | undo | shift(Direction) | place(u8) | take_out(u8) | move(u8, u8)
+
+// The verdict at every edge, once these changes have been made.
+fn slow_verdicts(end: Size, made: [Change]) -> List<Verdict?> {
+  var verdicts: List<Verdict?> = List.filled(end + 1, none)
+  for change in made {
+    if change.moved_from is some(origin) { verdicts[origin] = none }
+    verdicts[change.edge] = change.now
+  }
+
+  verdicts
+}
+
+fn edges_with(verdicts: [Verdict?], wanted: Verdict) -> List<Size> {
+  var edges = List<Size>()
+  for edge, verdict in verdicts {
+    if verdict == wanted { edges.push(edge) }
+  }
+
+  edges
+}
+
+fn slow_fits(start: Zoning, boundaries: List<Size>) -> Bool {
+  depths = (boundaries + [0, start.hole.samples.size]).map(edge => start.hole.depth(edge)).sorted()
+  List
+    .filled_by(depths.size - 1, at => depths[at + 1] - depths[at])
+    .all(thickness => thickness >= start.min_thickness)
+}
+
+fn pick(edges: [Size], choice: u8) -> Size? {
+  if edges.is_empty() { none } else { edges[choice % edges.size] }
+}
+
+// Takes the step, and returns the change that it should have made.
+fn Review.try_change(edit self, step: Step, verdicts: [Verdict?]) -> Change? {
+  inside: List<Size> = List.filled_by(verdicts.size - 2, at => at + 1)
+  accepted = edges_with(verdicts, :accepted)
+  match step {
+    :accept => {
+      edge = try @current()?.edge
+      @accept()
+      Change { edge, was: none, now: :accepted }
+    }
+    :refuse => {
+      edge = try @queue.first()?.edge
+      @refuse()
+      Change { edge, was: none, now: :refused }
+    }
+    :place(choice) => {
+      edge = try pick(inside.filter(other => not accepted.has(other)), choice)
+      expect @zoning.can_accept(edge) == slow_fits(@zoning, accepted + [edge])
+      if not @zoning.can_accept(edge) { return none }
+      @place(edge)
+      Change { edge, was: verdicts[edge], now: :accepted }
+    }
+    :take_out(choice) => {
+      edge = try pick(accepted + edges_with(verdicts, :refused), choice)
+      @take_out(edge)
+      Change { edge, was: verdicts[edge], now: none }
+    }
+    :move(which, choice) => {
+      from = try pick(accepted, which)
+      to = try pick(inside.filter(other => other != from), choice)
+      fits = slow_fits(@zoning, accepted.filter(other => other != from) + [to])
+      expect @zoning.can_move(from, to) == fits
+      if not fits { return none }
+      @move_boundary(from, to)
+      Change { edge: to, was: verdicts[to], now: :accepted, moved_from: from }
+    }
+    :shift(direction) => {
+      @move(direction) catch _ {}
+      none
+    }
+    :undo => panic("an undo isn't a change")
+  }
+}
 
 test "whatever she does, she's offered the strongest, and the zones are the ones she made" (
   pieces: Pieces,
@@ -97,28 +174,22 @@ test "whatever she does, she's offered the strongest, and the zones are the ones
   steps: List<Step>,
 ) {
   start = Zoning.new(core_of(pieces), min_thickness) catch zoning.HoleTooShort(_) { return }
-  var review = Review.new(start), made = List<Change>()
+  var review = Review.new(start), made = List<Change>(), queues = List<List<Proposal>>()
   for step in steps {
-    match step {
-      :accept => {
-        made.push(Change { edge: review.current()?.edge else continue, was: none, now: :accepted })
-        review.accept()
-      }
-      :refuse => {
-        made.push(Change {
-          edge: review.queue.first()?.edge else continue,
-          was: none,
-          now: :refused,
-        })
-
-        review.refuse()
-      }
-      :undo => expect review.undo() == made.pop()
-      :shift(direction) => review.move(direction) catch _ {}
+    queue = review.queue
+    if step is :undo {
+      expect review.undo() == made.pop()
+      expect review.queue == (queues.pop() else queue)
+    } else if review.try_change(step, slow_verdicts(pieces.size, made)) is some(change) {
+      made.push(change)
+      queues.push(queue)
     }
 
-    expect review.queue.first()?.edge == slow_strongest(review, made.map(one => one.edge))
-    accepted = made.filter(one => one.now == :accepted).map(one => one.edge).sorted()
+    verdicts = slow_verdicts(pieces.size, made)
+    for edge, verdict in verdicts { expect review.zoning.verdict(edge) == verdict }
+    accepted = edges_with(verdicts, :accepted)
+    decided = accepted + edges_with(verdicts, :refused)
+    expect review.queue.first()?.edge == slow_strongest(review, decided)
     zones = review.zoning.zones()
     expect zones[1..].map(zone => zone.start) == accepted
     expect zones.all(zone => start.hole.thickness(zone) >= min_thickness)

@@ -5,8 +5,9 @@ import ./sample { Cm, Sample }
 
 pub type Verdict = accepted | refused
 
-// What one change did to the decision at an edge, which is enough to take it back.
-pub data Change { edge: Size, was: Verdict?, now: Verdict? }
+// What one change did to the decision at an edge, which is enough to take it back. If it moved a
+// boundary there, it also left `moved_from` undecided.
+pub data Change { edge: Size, was: Verdict?, now: Verdict?, moved_from: Size? = none }
 
 pub data HoleTooShort { length: Cm }
 
@@ -29,7 +30,9 @@ pub type Zoning {
 
 spec fn verdict_after(changes: [Change], edge: Int) -> Verdict? {
   latest = try changes.last()
-  if edge == latest.edge { latest.now } else { verdict_after(changes[..changes.size - 1], edge) }
+  if edge == latest.edge { return latest.now }
+  if latest.moved_from == edge { return none }
+  verdict_after(changes[..changes.size - 1], edge)
 }
 
 // Each change knows what it replaced, and left zones that are allowed. So it's safe to take back
@@ -38,7 +41,9 @@ spec fn is_sound(changes: [Change], samples: [Sample], min_thickness: Int) -> Bo
   if not leaves_allowed_zones(changes, samples, min_thickness) { return false }
   latest = changes.last() else return true
   earlier = changes[..changes.size - 1]
-  latest.was == verdict_after(earlier, latest.edge) and is_sound(earlier, samples, min_thickness)
+  latest.was == verdict_after(earlier, latest.edge)
+    and (if latest.moved_from is some(origin) { verdict_after(earlier, origin) == :accepted })
+    and is_sound(earlier, samples, min_thickness)
 }
 
 // Every decision is inside the hole, and no two boundaries are closer than the minimum.
@@ -66,6 +71,17 @@ pub spec fn Zoning.has_set(self, earlier: Zoning, edge: Int, verdict: Verdict?) 
   @follows(earlier) and every other: Size {
     @verdict(other) == if other == edge { verdict } else { earlier.verdict(other) }
   }
+}
+
+// The one change since `earlier` moved a boundary between these edges, and touched no other.
+pub spec fn Zoning.has_moved(self, earlier: Zoning, from: Size, to: Size) -> Bool {
+  @follows(earlier)
+    and earlier.verdict(from) == :accepted
+    and @verdict(from) is none
+    and @verdict(to) == :accepted
+    and every other: Size {
+      other == from or other == to or @verdict(other) == earlier.verdict(other)
+    }
 }
 
 // The ends of the hole count as boundaries.
@@ -115,11 +131,12 @@ pub fn Zoning.new(take hole: Core, min_thickness: Cm) -> Zoning {
   Zoning { hole: Frozen.of(hole), min_thickness }
 }
 
+// This replaces any refusal at the edge.
 pub fn Zoning.accept(edit self, edge: Size) {
   proved require 0 < edge < @hole.samples.size and not @is_boundary(edge) and @has_room(edge)
   claim @has_set(old self, edge, :accepted)
 
-  @apply(Change { edge, was: @decisions.get(edge), now: :accepted })
+  @apply(Change { edge, was: @verdict(edge), now: :accepted })
 }
 
 pub fn Zoning.refuse(edit self, edge: Size) {
@@ -129,9 +146,25 @@ pub fn Zoning.refuse(edit self, edge: Size) {
   @apply(Change { edge, was: none, now: :refused })
 }
 
+pub fn Zoning.take_out(edit self, edge: Size) {
+  proved require @verdict(edge) is not none
+  claim @has_set(old self, edge, none)
+
+  @apply(Change { edge, was: @verdict(edge), now: none })
+}
+
+// This replaces any refusal at `to`.
+pub fn Zoning.move(edit self, from: Size, to: Size) {
+  proved require @verdict(from) == :accepted and to != from and @has_room_to_move(from, to)
+  claim @has_moved(old self, from, to)
+
+  @apply(Change { edge: to, was: @verdict(to), now: :accepted, moved_from: from })
+}
+
 fn Zoning.apply(edit self, change: Change) {
   proved require is_sound(@changes + [change], @hole.samples, @min_thickness)
 
+  if change.moved_from is some(origin) { set(edit @decisions, origin, none) }
   set(edit @decisions, change.edge, change.now)
   @changes.push(change)
 }
@@ -143,6 +176,7 @@ pub fn Zoning.undo(edit self) -> Change? {
 
   change = try @changes.pop()
   set(edit @decisions, change.edge, change.was)
+  if change.moved_from is some(origin) { set(edit @decisions, origin, :accepted) }
   change
 }
 
@@ -171,6 +205,28 @@ pub fn Zoning.can_accept(self, edge: Size) -> Bool {
     and @decisions.all((other, verdict) => verdict is :refused or @is_clear_of(edge, other))
 }
 
+// At `to`, the boundary from `from` would be inside the hole, and at least the minimum thickness
+// from every other.
+pub spec fn Zoning.has_room_to_move(self, from: Int, to: Int) -> Bool {
+  0 < to < @hole.samples.size and every other in 0..=@hole.samples.size {
+    if other != from and @is_boundary(other) {
+      other != to and @distance(min(to, other), max(to, other)) >= @min_thickness
+    }
+  }
+}
+
+pub fn Zoning.can_move(self, from: Size, to: Size) -> Bool {
+  require @verdict(from) == :accepted
+  claim result == @has_room_to_move(from, to)
+
+  0 < to < @hole.samples.size
+    and @is_clear_of(to, 0)
+    and @is_clear_of(to, @hole.samples.size)
+    and @decisions.all((other, verdict) => {
+      verdict is :refused or other == from or (other != to and @is_clear_of(to, other))
+    })
+}
+
 fn Zoning.is_clear_of(self, edge: Size, other: Size) -> Bool {
   require edge <= @hole.samples.size and other <= @hole.samples.size
   claim result == (other == edge or @distance(min(edge, other), max(edge, other)) >= @min_thickness)
@@ -180,6 +236,20 @@ fn Zoning.is_clear_of(self, edge: Size, other: Size) -> Bool {
 
 pub fn Zoning.edges(self, verdict: Verdict) -> List<Size> {
   @decisions.keys().filter(edge => @verdict(edge) == verdict)
+}
+
+// From the nearest boundary above the edge to the nearest below it, past any refusals.
+pub fn Zoning.around(self, edge: Size) -> Span {
+  require 0 < edge < @hole.samples.size
+  claim result.start < edge < result.end <= @hole.samples.size
+  claim @is_boundary(result.start) and @is_boundary(result.end)
+  claim every other in result.start + 1..result.end { other == edge or not @is_boundary(other) }
+
+  accepted = @edges(:accepted)
+  Span {
+    start: accepted.filter(other => other < edge).max() else 0,
+    end: accepted.filter(other => other > edge).min() else @hole.samples.size,
+  }
 }
 
 // The zones, from the top down.

@@ -36,3 +36,40 @@ test "undo takes back the latest decision only" {
   expect zoning.undo() == Change { edge: 2, was: none, now: :accepted }
   expect ends(zoning.zones()) == [7, 10]
 }
+
+test "the span around an edge passes refusals, and any boundary at that edge" {
+  var zoning = ten_meters(200)
+  zoning.accept(7)
+  zoning.refuse(5)
+  zoning.accept(2)
+  expect zoning.around(each(3..7)) == Span { start: 2, end: 7 }
+  expect zoning.around(2) == Span { start: 0, end: 7 }
+  expect zoning.around(7) == Span { start: 2, end: 10 }
+}
+
+test "a boundary can move close to where it was, but never onto another or an end" {
+  (min_thickness, first, last) = each((200, 2, 5), (1, 1, 6))
+  var zoning = ten_meters(min_thickness)
+  zoning.accept(3)
+  zoning.refuse(4)
+  zoning.accept(7)
+  to = each(0..=7)
+  expect zoning.can_move(3, to) == (first <= to <= last)
+  expect not zoning.can_move(7, 10)
+}
+
+test "undo brings back what was replaced, moved or taken out" {
+  var zoning = ten_meters(200)
+  zoning.accept(3)
+  zoning.refuse(6)
+  before = zoning
+  match each(0..4) {
+    0 => zoning.accept(6)
+    1 => zoning.move(3, 6)
+    2 => zoning.take_out(3)
+    else => zoning.take_out(6)
+  }
+
+  expect zoning.decisions != before.decisions
+  expect zoning.undo() is not none and zoning == before
+}
