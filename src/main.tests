@@ -443,13 +443,12 @@ test "any allowed window has separate headings, the question and whole readings 
     expect screen.count(line => line.contains("–") and line[0].is_digit()) >= 2
   }
 
-  // The log's headings may be cut short, but no word runs into the next.
+  // Nothing in the log is cut, and no heading runs into the next.
   log = press("l", edit session, edit state, window)
   headings = log.first_where(line => line.contains("%")) else panic("there are no headings")
   whole = "Zone From m To m Length m Recovered m % Hardness Fractures Copper"
-  for word in headings.words() {
-    expect whole.words().any(known => known.starts_with(word.trim_suffix("…")))
-  }
+  for word in headings.words() { expect whole.words().has(word) }
+  expect not log[1..].any(line => line.contains("…"))
 }
 
 test "a file that appears at --out during the review isn't replaced" {

@@ -4,6 +4,7 @@ import extra/tui { Style }
 import ./app { App }
 import ./chart
 import ./contrast { Proposal, Strength }
+import ./log_table
 import ./overview
 import ./report { depth_text, span_text }
 import ./review { Review }
@@ -51,7 +52,7 @@ pub fn show(edit state: App, window: (Int, Int)) {
   // A key can arrive between a resize and its redraw, so both sizes have to be large enough.
   ui.with_size((columns, rows) => {
     if has_room(window) and has_room((columns, rows)) {
-      show_review(edit state)
+      show_review(edit state, columns)
     } else {
       ask_for_room(state)
     }
@@ -64,13 +65,7 @@ fn ask_for_room(state: App) {
   ui.intercept_keys(event => event is not :key(:char('c'), :ctrl))  // Or Ctrl-Z would still work.
   request = "Enlarge the window to {min_columns} by {min_rows}"
   ui.canvas((edit frame) => frame.put(0, 0, request, Style {}))
-
-  // A table that's left out of a frame forgets how far it was scrolled. So it stays, with no
-  // height, and with its top row selected so that it has no reason to scroll.
-  if shown_proposal(state) is none {
-    (top, _) = ui.visible_items("zones")
-    ui.column(height: :fixed(0), () => { _ = log_table(state.review, top) })
-  }
+  if shown_proposal(state) is none { log_table.hide(state.review) }
 }
 
 // It's none while the log is shown.
@@ -78,14 +73,18 @@ fn shown_proposal(state: App) -> Proposal? {
   if state.wants_log { none } else { state.review.current() }
 }
 
-fn show_review(edit state: App) {
+fn show_review(edit state: App, width: Size) {
   ui.label(title(state.review.zoning), style: Style { reverse: true })
   shown = shown_proposal(state)
   ui.canvas(
     height: :fixed(overview.height + 1),
     (edit frame) => overview.draw(edit frame, state.review.zoning, shown),
   )
-  if shown is some(proposal) { proposal_page(edit state, proposal) } else { log_page(edit state) }
+  if shown is some(proposal) {
+    proposal_page(edit state, proposal)
+  } else {
+    log_page(edit state, width)
+  }
 
   if ui.is_pressed(:char('u'), help: "undo") { state.undo() }
   ui.label(state.notice, style: Style { bold: true })
@@ -143,7 +142,7 @@ fn percent(strength: Strength) -> Text {
   if share < 0.1 { "<0.1%" } else { "{share.to_fixed(1)}%" }
 }
 
-fn log_page(edit state: App) {
+fn log_page(edit state: App, width: Size) {
   // The table has a row for each zone, and the row with a zone's number has that zone's cells.
   spec current = old state.review.zoning
   claim before ui.table_list(count: rows) { rows == current.zones().size }
@@ -152,33 +151,11 @@ fn log_page(edit state: App) {
       and any at, zone in current.zones() { name == decimal(at + 1) and span == zone }
   }
 
-  state.selected_zone = log_table(state.review, state.selected_zone)
+  state.selected_zone = log_table.show(state.review, state.selected_zone, width)
   if not state.review.queue.is_empty()
       and (ui.is_pressed(:char('l'), help: "back to the proposals") or ui.is_pressed(:escape)) {
     state.toggle_log()
   }
 
   if ui.is_pressed(:char('q'), help: "finish") { ui.quit() }
-}
-
-// Returns the zone that's selected after any key.
-fn log_table(shown: Review, selected: Size) -> Size {
-  hole = shown.zoning.hole
-  zones = shown.zoning.zones()
-  waiting = shown.queue.size
-  heading = if waiting == 0 {
-    "Finished log: no proposals are left"
-  } else {
-    "Log so far: {waiting.with_noun("proposal", "proposals")} waiting"
-  }
-
-  columns = report.headings.map(text => ui.TableColumn { title: text, width: :fit, align: :right })
-  var now_selected = selected
-  ui.panel(heading, () => {
-    now_selected = ui.table_list("zones", columns, zones.size, selected, (row, column) => {
-      ui.label(report.cells("{row + 1}", hole, zones[row])[column], align: :right)
-    })
-  })
-
-  now_selected
 }
