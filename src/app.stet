@@ -1,16 +1,37 @@
 // The state of the interface, and what the engineer can do to it.
 import ./chart { Zoom }
+import ./contrast { Proposal }
+import ./cursor
+import ./depth_prompt { Prompt }
 import ./report { depth_text }
 import ./review { Direction, Review }
 import ./sample { meters }
 import ./zoning { Change }
 
+// What she's working on. The log may hide it for a while.
+pub type Mode = proposals | cursor(edge: Size)
+
 pub data App {
   review: Review,
+  mode: Mode = :proposals,
+  prompt: Prompt? = none,
   notice: Text = "",  // What the last key did.
   zoom: Zoom = :samples,
   wants_log: Bool = false,
   selected_zone: Size = 0,
+}
+
+// The boundary that's charted. It's none while the log is shown.
+pub fn App.shown_boundary(self) -> Proposal? {
+  if @wants_log { none } else { @boundary() }
+}
+
+// The boundary that she's working on. It's none when there's only the finished log.
+pub fn App.boundary(self) -> Proposal? {
+  match @mode {
+    :proposals => @review.current()
+    :cursor(edge) => @review.boundary(@review.zoning.around(edge), edge)
+  }
 }
 
 pub fn App.accept(edit self) {
@@ -49,6 +70,41 @@ pub fn App.shift(edit self, direction: Direction) {
       :end_of_stretch => "That's the end of this stretch."
     }
   }
+}
+
+pub fn App.ask_for_depth(edit self) {
+  if @review.zoning.hole.samples.size == 1 {
+    @notice = "This hole has only one sample."
+  } else {
+    @prompt = Prompt {}
+  }
+}
+
+pub fn App.go_to_depth(edit self) {
+  edit prompt = @prompt else return
+  edge = cursor.landing(@review.zoning.hole, prompt.typed) else {
+    prompt.was_wrong = true
+    return
+  }
+
+  (@prompt, @wants_log) = (none, false)
+  @set_mode(:cursor(edge))
+}
+
+pub fn App.step_cursor(edit self, direction: Direction) {
+  :cursor(edge) = @mode else return
+  next = cursor.next_edge(@review.zoning.hole, edge, direction) else return
+  @set_mode(:cursor(next))
+}
+
+pub fn App.leave_cursor(edit self) {
+  @review.unshift()
+  @set_mode(:proposals)
+}
+
+fn App.set_mode(edit self, mode: Mode) {
+  @mode = mode
+  @notice.clear()
 }
 
 pub fn App.undo(edit self) {

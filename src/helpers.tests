@@ -46,3 +46,10 @@ pub fn core_of(pieces: Pieces) -> Core {
 }
 
 fn reading(value: u8?) -> Reading? { Reading.units(Int(try value) * 1_000_000) }
+
+// Each line, with one space between its words, and without bars or borders.
+pub fn plain_lines(text: Str) -> List<Text> {
+  text.replace("│", " ").lines().map(line => {
+    line.words().filter(word => not word.char_list().all(char => char is '█'..='▏')).join(" ")
+  })
+}

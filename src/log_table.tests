@@ -1,4 +1,4 @@
-import ./helpers { core_from, hardness_rows }
+import ./helpers { core_from, hardness_rows, plain_lines }
 import ./zoning { Zoning }
 
 // The headings and the rows in view, when each sample is a zone. Cells are one space apart.
@@ -10,11 +10,7 @@ fn drawn(rows: Str, width: Size, selected: Size = 0) -> List<Text> {
     _ = show(Review.new(layers), selected, width)
   })
 
-  frame.text()
-    .replace("│", " ")
-    .replace("┃", " ")
-    .lines()[1..4]
-    .map(line => line.words().list().join(" "))
+  copy plain_lines(frame.text().replace("┃", " "))[1..4]
 }
 
 test "the length is left out as soon as the log doesn't fit, and then what was recovered" {

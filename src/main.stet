@@ -71,7 +71,8 @@ fn run_on_screen(edit state: App) -> ui.Ending {
   }
 
   (ending, received) = terminal.full_screen(time_to_stop, screen => with ScreenIo = screen.io() {
-    options = ui.Options { uses_mouse: false }
+    // With Alt, an Esc would be lost along with any key that arrived just after it.
+    options = ui.Options { uses_mouse: false, uses_alt: false }
     ui.run(edit state, options, (edit draft, edit provider) => with ui.View = edit provider {
       view.show(edit draft, ScreenIo.size())
     })

@@ -5,7 +5,7 @@ import system { FakeDisk, FakeEnv, FakeLog, FakeStdin, FakeStdout }
 import tasks
 import unix { FakeTerminal }
 import extra/tui
-import ./helpers { hardness_rows, header }
+import ./helpers { hardness_rows, header, plain_lines }
 import ./model { Drilling, Model }
 
 fn disk_with_core() -> FakeDisk {
@@ -333,13 +333,6 @@ table Key | bytes: Str {
 }
 
 type Keys = List<Key> where it.size <= 16
-
-// Each line, with one space between its words, and without bars or borders.
-fn plain_lines(text: Str) -> List<Text> {
-  text.replace("│", " ").lines().map(line => {
-    line.words().filter(word => not word.char_list().all(char => char is '█'..='▏')).join(" ")
-  })
-}
 
 const tall_window = (80, 40)
 

@@ -124,8 +124,12 @@ pub fn Review.current(self) -> Proposal? {
   }
 
   first = try @queue.first()
-  edge = first.edge + @shift
-  Proposal { ..first, edge, strength: contrast.strength(@zoning.hole, @scale, first.stretch, edge) }
+  @boundary(first.stretch, first.edge + @shift)
+}
+
+// Any boundary, weighed as a proposal would be.
+pub fn Review.boundary(self, stretch: Span, edge: Size) -> Proposal {
+  Proposal { stretch, edge, strength: contrast.strength(@zoning.hole, @scale, stretch, edge) }
 }
 
 pub fn Review.accept(edit self) {
@@ -212,6 +216,8 @@ pub fn Review.move(edit self, direction: Direction) {
   if not @zoning.can_accept(edge) { fail Obstacle.too_thin }
   @shift += direction.step
 }
+
+pub fn Review.unshift(edit self) { @shift = 0 }
 
 // No boundary that's left, in any stretch, is stronger than the one that she's offered, or as
 // strong and shallower. So the queue is only empty when none that's left has any strength.

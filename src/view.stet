@@ -10,6 +10,7 @@ import ./report { depth_text, span_text }
 import ./review { Review }
 import ./sample { meters }
 import ./zoning { Zoning }
+import ./depth_prompt
 
 // The least room for the question, with a sample and an average on each side.
 const min_columns = 60
@@ -39,15 +40,11 @@ pub fn show(edit state: App, window: (Int, Int)) {
   claim App.accept.calls.size <= 1 and App.refuse.calls.size <= 1 and App.undo.calls.size <= 1
 
   // The boundary that's drawn is the one that `a` accepts.
-  claim before chart.draw(_, _, drawn, _, _) { (old state.review).current() == drawn }
-  claim before question(_, asked) { (old state.review).current() == asked }
-  claim before overview.draw(_, _, marked) {
-    marked is none or (old state.review).current() == marked
-  }
+  claim before chart.draw(_, _, drawn, _, _) { (old state).boundary() == drawn }
+  claim before caption(_, asked) { (old state).boundary() == asked }
+  claim before overview.draw(_, _, marked) { marked is none or (old state).boundary() == marked }
 
-  claim before App.accept(accepting) {
-    question called and identical(accepting.review, old state.review)
-  }
+  claim before App.accept(accepting) { caption called and identical(accepting, old state) }
 
   // A key can arrive between a resize and its redraw, so both sizes have to be large enough.
   ui.with_size((columns, rows) => {
@@ -65,30 +62,78 @@ fn ask_for_room(state: App) {
   ui.intercept_keys(event => event is not :key(:char('c'), :ctrl))  // Or Ctrl-Z would still work.
   request = "Enlarge the window to {min_columns} by {min_rows}"
   ui.canvas((edit frame) => frame.put(0, 0, request, Style {}))
-  if shown_proposal(state) is none { log_table.hide(state.review) }
-}
-
-// It's none while the log is shown.
-fn shown_proposal(state: App) -> Proposal? {
-  if state.wants_log { none } else { state.review.current() }
+  if state.shown_boundary() is none { log_table.hide(state.review) }
 }
 
 fn show_review(edit state: App, width: Size) {
   ui.label(title(state.review.zoning), style: Style { reverse: true })
-  shown = shown_proposal(state)
+  shown = state.shown_boundary()
   ui.canvas(
     height: :fixed(overview.height + 1),
     (edit frame) => overview.draw(edit frame, state.review.zoning, shown),
   )
-  if shown is some(proposal) {
-    proposal_page(edit state, proposal)
-  } else {
-    log_page(edit state, width)
+  if shown is some(boundary) { chart_page(state, boundary) } else { log_page(edit state, width) }
+
+  if state.prompt is some(prompt) {
+    depth_prompt.draw(prompt, state.review.zoning.hole)
+    return prompt_keys(edit state)
   }
 
-  if ui.is_pressed(:char('u'), help: "undo") { state.undo() }
+  match (shown, state.mode) {
+    (none, _) => log_keys(edit state)
+    (_, :proposals) => proposal_keys(edit state)
+    (_, :cursor(_)) => cursor_keys(edit state)
+  }
+
   ui.label(state.notice, style: Style { bold: true })
   ui.key_help()
+}
+
+// The keys are listed in the order that they're checked. On each page that's chosen so that, at 60
+// columns, no line ends between a key and its help.
+fn proposal_keys(edit state: App) {
+  if ui.is_pressed(:char('a'), help: "accept") { state.accept() }
+  if ui.is_pressed(:char('r'), help: "refuse") { state.refuse() }
+  if ui.is_pressed(:up, help: "shift") { state.shift(:up) }
+  if ui.is_pressed(:down, help: "shift") { state.shift(:down) }
+  chart_keys(edit state)
+}
+
+fn cursor_keys(edit state: App) {
+  if ui.is_pressed(:up, help: "step") { state.step_cursor(:up) }
+  if ui.is_pressed(:down, help: "step") { state.step_cursor(:down) }
+  chart_keys(edit state)
+  if ui.is_pressed(:escape, help: "back") { state.leave_cursor() }
+}
+
+// These work alike on a proposal and on the cursor.
+fn chart_keys(edit state: App) {
+  if ui.is_pressed(:char('z'), help: "zoom") { state.toggle_zoom() }
+  if ui.is_pressed(:char('q'), help: "finish") { state.ask_to_finish() }
+  if ui.is_pressed(:char('l'), help: "log") { state.toggle_log() }
+  if ui.is_pressed(:char('g'), help: "go") { state.ask_for_depth() }
+  if ui.is_pressed(:char('u'), help: "undo") { state.undo() }
+}
+
+fn log_keys(edit state: App) {
+  // The table takes the arrows, which are only here to be listed.
+  _ = ui.is_pressed(:up, help: "scroll")
+  _ = ui.is_pressed(:down, help: "scroll")
+  if state.boundary() is not none
+      and (ui.is_pressed(:char('l'), help: "back") or ui.is_pressed(:escape)) {
+    state.toggle_log()
+  }
+
+  if ui.is_pressed(:char('q'), help: "finish") { ui.quit() }
+  if ui.is_pressed(:char('g'), help: "go") { state.ask_for_depth() }
+  if ui.is_pressed(:char('u'), help: "undo") { state.undo() }
+}
+
+fn prompt_keys(edit state: App) {
+  if edit state.prompt is some(prompt) { ui.intercept_keys(event => prompt.take_key(event)) }
+  _ = ui.is_pressed(:backspace, help: "erase")  // The prompt has taken it, so this only lists it.
+  if ui.is_pressed(:enter, help: "go") { state.go_to_depth() }
+  if ui.is_pressed(:escape, help: "cancel") { state.prompt = none }
 }
 
 fn title(current: Zoning) -> Text {
@@ -97,28 +142,30 @@ fn title(current: Zoning) -> Text {
   " Where the Rock Changes   {extent} m   {zones}   minimum {meters(current.min_thickness)} m"
 }
 
-fn proposal_page(edit state: App, proposal: Proposal) {
-  caption = question(state.review, proposal)
+fn chart_page(state: App, boundary: Proposal) {
+  text = caption(state, boundary)
   ui.canvas(
-    (edit frame) => chart.draw(edit frame, state.review.zoning.hole, proposal, state.zoom, caption)
+    (edit frame) => chart.draw(edit frame, state.review.zoning.hole, boundary, state.zoom, text)
   )
-  ui.label(queue_text(state.review))
-
-  if ui.is_pressed(:char('a'), help: "accept") { state.accept() }
-  if ui.is_pressed(:char('r'), help: "refuse") { state.refuse() }
-  if ui.is_pressed(:up, help: "shift") { state.shift(:up) }
-  if ui.is_pressed(:down, help: "shift") { state.shift(:down) }
-  if ui.is_pressed(:char('z'), help: "zoom") { state.toggle_zoom() }
-  if ui.is_pressed(:char('l'), help: "log") { state.toggle_log() }
-  if ui.is_pressed(:char('q'), help: "finish") { state.ask_to_finish() }
+  ui.label(if state.mode is :proposals { queue_text(state.review) } else { "" })
 }
 
-fn question(current: Review, proposal: Proposal) -> Text {
-  depth = depth_text(current.zoning.hole, proposal.edge)
-  text = "Boundary at {depth}?  Strength {percent(proposal.strength)}"
-  if current.shift == 0 { return text }
-  direction = if current.shift < 0 { "up" } else { "down" }
-  "{text}, shifted {current.shift.abs().with_noun("sample", "samples")} {direction}"
+fn caption(state: App, boundary: Proposal) -> Text {
+  current = state.review.zoning
+  depth = depth_text(current.hole, boundary.edge)
+  strength = "Strength {percent(boundary.strength)}"
+  match (state.mode, current.verdict(boundary.edge)) {
+    (:proposals, _) => "Boundary at {depth}?  {strength}{shift_text(state.review.shift)}"
+    (:cursor(_), none) => "Place a boundary at {depth}?  {strength}"
+    (:cursor(_), some(:accepted)) => "Accepted boundary at {depth}  {strength}"
+    (:cursor(_), some(:refused)) => "Refused boundary at {depth}  {strength}"
+  }
+}
+
+fn shift_text(shift: Int) -> Text {
+  if shift == 0 { return "" }
+  direction = if shift < 0 { "up" } else { "down" }
+  ", shifted {shift.abs().with_noun("sample", "samples")} {direction}"
 }
 
 // More than fit on a line, which ends in an ellipsis where it's cut.
@@ -152,10 +199,4 @@ fn log_page(edit state: App, width: Size) {
   }
 
   state.selected_zone = log_table.show(state.review, state.selected_zone, width)
-  if not state.review.queue.is_empty()
-      and (ui.is_pressed(:char('l'), help: "back to the proposals") or ui.is_pressed(:escape)) {
-    state.toggle_log()
-  }
-
-  if ui.is_pressed(:char('q'), help: "finish") { ui.quit() }
 }
