@@ -35,14 +35,38 @@ pub fn App.boundary(self) -> Proposal? {
 }
 
 pub fn App.accept(edit self) {
-  // It accepts the boundary that's on the screen.
-  claim if (old @review).current() returns some(shown) {
-    @review.zoning.has_set(old @review.zoning, shown.edge, :accepted)
+  // It accepts the boundary that's on the screen, unless that's accepted already or has no room.
+  spec before = old @review.zoning
+  claim if (old self).boundary() returns some(shown) {
+    if old @mode is :proposals
+        or (not before.is_boundary(shown.edge) and before.has_room(shown.edge)) {
+      @review.zoning.has_set(before, shown.edge, :accepted)
+    } else {
+      identical(@review, old @review)
+    }
   }
 
+  match @mode {
+    :proposals => @accept_proposal()
+    :cursor(edge) => @place(edge)
+  }
+}
+
+fn App.accept_proposal(edit self) {
   proposal = @review.current() else return
   @review.accept()
   @notice = "Accepted {@depth(proposal.edge)}."
+}
+
+fn App.place(edit self, edge: Size) {
+  if @review.zoning.verdict(edge) == :accepted { return }
+  if not @review.zoning.can_accept(edge) {
+    @notice = @too_thin_text()
+    return
+  }
+
+  @review.place(edge)
+  @notice = "Accepted {@depth(edge)}."
 }
 
 pub fn App.refuse(edit self) {
@@ -66,7 +90,7 @@ pub fn App.shift(edit self, direction: Direction) {
   @review.move(direction) catch obstacle {
     @notice = match obstacle {
       :no_proposal => "There's no boundary to shift."
-      :too_thin => "That would make a zone thinner than {meters(@review.zoning.min_thickness)} m."
+      :too_thin => @too_thin_text()
       :end_of_stretch => "That's the end of this stretch."
     }
   }
@@ -95,6 +119,25 @@ pub fn App.step_cursor(edit self, direction: Direction) {
   :cursor(edge) = @mode else return
   next = cursor.next_edge(@review.zoning.hole, edge, direction) else return
   @set_mode(:cursor(next))
+}
+
+pub fn App.jump(edit self, direction: Direction) {
+  :cursor(edge) = @mode else return
+  next = cursor.next_decision(@review.zoning, edge, direction) else return
+  @set_mode(:cursor(next))
+}
+
+pub fn App.take_out(edit self) {
+  claim if old @mode is :cursor(chosen) and (old @review.zoning).verdict(chosen) is not none {
+    @review.zoning.has_set(old @review.zoning, chosen, none)
+  } else {
+    identical(self, old self)
+  }
+
+  :cursor(edge) = @mode else return
+  if @review.zoning.verdict(edge) is none { return }
+  @review.take_out(edge)
+  @notice = "Took out {@depth(edge)}."
 }
 
 pub fn App.leave_cursor(edit self) {
@@ -146,6 +189,10 @@ pub fn App.toggle_log(edit self) {
 pub fn App.ask_to_finish(edit self) {
   @wants_log = true
   @notice = "Press q again to finish with these zones."
+}
+
+fn App.too_thin_text(self) -> Text {
+  "That would make a zone thinner than {meters(@review.zoning.min_thickness)} m."
 }
 
 fn App.depth(self, edge: Size) -> Text { depth_text(@review.zoning.hole, edge) }

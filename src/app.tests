@@ -23,6 +23,23 @@ fn twelve() -> Text {
   hardness_rows([10, 10, 10, 10, 10, 10, 50, 50, 50, 50, 50, 50])
 }
 
+fn steps() -> Text {
+  hardness_rows([10, 10, 10, 10, 50, 50, 50, 50, 30, 30, 30, 30])
+}
+
+const too_thin = "That would make a zone thinner than 2.00 m."
+
+// Each zone's depths and hardness, as they would be printed.
+fn Desk.zones(self) -> Text {
+  lines = plain_lines(report.as_table(@state.review.zoning))
+  lines[1..lines.size - 1]
+    .map(line => {
+      cells = line.words().list()
+      "{cells[1]}–{cells[2]} ({cells[6]})"
+    })
+    .join(", ")
+}
+
 fn Desk.press(edit self, keys: Str) {
   @session.send_keys(keys, uses_alt: false)
   frame = @session.render((edit provider) => with ui.View = edit provider {
@@ -113,4 +130,53 @@ test "a hole of one sample has nowhere to go" {
   var desk = Desk.new("0,5,5,10,,\n")
   desk.check("g", ["This hole has only one sample.", "Finished log"])
   expect desk.state.prompt is none
+}
+
+test "she places a boundary of her own, and the proposals go on around it" {
+  var desk = Desk.new(twelve())
+  desk.check("g3\r", [
+    "Place a boundary at 3.00 m? Strength 33.3%",
+    "Average 0.00–3.00 100.0% 10.0",
+    "Average 3.00–12.00 100.0% 36.7",
+  ])
+  desk.check("a", ["Accepted boundary at 3.00 m Strength 33.3%"])
+  desk.check_no_change("ar")
+  desk.check("{down}a", [too_thin, "2 zones"])
+  desk.check(escape, ["Boundary at 6.00 m? Strength 66.7%"])
+  desk.press("aq")
+  expect desk.session.has_quit()
+  expect desk.zones() == "0.00–3.00 (10.0), 3.00–6.00 (10.0), 6.00–12.00 (50.0)"
+}
+
+test "a boundary may have no strength, or be beside a refusal" {
+  var desk = Desk.new(twelve())
+  (keys, zones) = each(("ag3\ra", "3 zones"), ("rg7\ra", "2 zones"))
+  desk.check(keys, ["Accepted boundary", zones])
+}
+
+test "a refusal stays if a boundary there would make a zone too thin" {
+  var desk = Desk.new(twelve())
+  desk.check("rg7\rapa", ["Refused boundary at 6.00 m", too_thin, "2 zones"])
+}
+
+test "an early boundary is taken out without the later ones, and is proposed again" {
+  var desk = Desk.new(steps())
+  desk.check("aa", ["Finished log"])
+  desk.check("g4\rx", ["Took out 4.00 m.", "Place a boundary at 4.00 m?"])
+  expect desk.zones() == "0.00–8.00 (30.0), 8.00–12.00 (30.0)"
+  desk.check(escape, ["Boundary at 4.00 m? Strength 100.0%"])
+  desk.check("u", ["4.00 m is accepted again."])
+  expect desk.zones() == "0.00–4.00 (10.0), 4.00–8.00 (50.0), 8.00–12.00 (30.0)"
+  desk.check("u", ["8.00 m is no longer accepted."])
+  expect desk.zones() == "0.00–4.00 (10.0), 4.00–12.00 (40.0)"
+}
+
+test "the cursor's sides pass a refusal, which can be replaced or taken out" {
+  var desk = Desk.new(twelve())
+  desk.check("rg6\r", ["Refused boundary at 6.00 m Strength 100.0%"])
+  desk.check(down, ["Place a boundary at 7.00 m? Strength 71.4%", "Average 0.00–7.00 100.0% 15.7"])
+  desk.press("pa")
+  expect desk.zones() == "0.00–6.00 (10.0), 6.00–12.00 (50.0)"
+  desk.check("u", ["1 zone ", "Refused boundary at 6.00 m", "6.00 m is refused again."])
+  desk.check("x{escape}", ["Boundary at 6.00 m?"])
 }

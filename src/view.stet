@@ -26,18 +26,21 @@ pub fn show(edit state: App, window: (Int, Int)) {
 
   // Only her keys make a decision or take one back.
   claim if state.review.zoning != old state.review.zoning {
-    App.accept called or App.refuse called or App.undo called
+    App.accept called or App.refuse called or App.take_out called or App.undo called
   }
 
   claim before App.accept(_) { last ui.is_pressed(key: :char('a')) returned true }
   claim before App.refuse(_) { last ui.is_pressed(key: :char('r')) returned true }
+  claim before App.take_out(_) { last ui.is_pressed(key: :char('x')) returned true }
   claim before App.undo(_) { last ui.is_pressed(key: :char('u')) returned true }
 
   // Each of those keys acts, and only once.
   claim after ui.is_pressed(key, _, _) returned true { key != :char('a') or App.accept called }
   claim after ui.is_pressed(key, _, _) returned true { key != :char('r') or App.refuse called }
+  claim after ui.is_pressed(key, _, _) returned true { key != :char('x') or App.take_out called }
   claim after ui.is_pressed(key, _, _) returned true { key != :char('u') or App.undo called }
-  claim App.accept.calls.size <= 1 and App.refuse.calls.size <= 1 and App.undo.calls.size <= 1
+  claim App.accept.calls.size <= 1 and App.refuse.calls.size <= 1
+  claim App.take_out.calls.size <= 1 and App.undo.calls.size <= 1
 
   // The boundary that's drawn is the one that `a` accepts.
   claim before chart.draw(_, _, drawn, _, _) { (old state).boundary() == drawn }
@@ -100,8 +103,12 @@ fn proposal_keys(edit state: App) {
 }
 
 fn cursor_keys(edit state: App) {
+  if ui.is_pressed(:char('a'), help: "accept") { state.accept() }
+  if ui.is_pressed(:char('x'), help: "take out") { state.take_out() }
   if ui.is_pressed(:up, help: "step") { state.step_cursor(:up) }
   if ui.is_pressed(:down, help: "step") { state.step_cursor(:down) }
+  if ui.is_pressed(:char('p'), help: "previous") { state.jump(:up) }
+  if ui.is_pressed(:char('n'), help: "next") { state.jump(:down) }
   chart_keys(edit state)
   if ui.is_pressed(:escape, help: "back") { state.leave_cursor() }
 }
