@@ -9,7 +9,10 @@ import ./sample { meters }
 import ./zoning { Change }
 
 // What she's working on. The log may hide it for a while.
-pub type Mode = proposals | cursor(edge: Size)
+pub type Mode =
+  | proposals
+  | cursor(edge: Size)
+  | moving(from: Size, to: Size)  // The boundary stands at `from` until she puts it down.
 
 pub data App {
   review: Review,
@@ -31,6 +34,7 @@ pub fn App.boundary(self) -> Proposal? {
   match @mode {
     :proposals => @review.current()
     :cursor(edge) => @review.boundary(@review.zoning.around(edge), edge)
+    :moving(from, to) => @review.boundary(@review.zoning.around(from), to)
   }
 }
 
@@ -38,17 +42,19 @@ pub fn App.accept(edit self) {
   // It accepts the boundary that's on the screen, unless that's accepted already or has no room.
   spec before = old @review.zoning
   claim if (old self).boundary() returns some(shown) {
-    if old @mode is :proposals
-        or (not before.is_boundary(shown.edge) and before.has_room(shown.edge)) {
-      @review.zoning.has_set(before, shown.edge, :accepted)
-    } else {
-      identical(@review, old @review)
+    match old @mode {
+      :proposals => @review.zoning.has_set(before, shown.edge, :accepted)
+      _ if before.is_boundary(shown.edge) => identical(@review, old @review)
+      :cursor(_) if not before.has_room(shown.edge) => identical(@review, old @review)
+      :cursor(_) => @review.zoning.has_set(before, shown.edge, :accepted)
+      :moving(from, _) => @review.zoning.has_moved(before, from, shown.edge)
     }
   }
 
   match @mode {
     :proposals => @accept_proposal()
     :cursor(edge) => @place(edge)
+    :moving(from, to) => @put_down(from, to)
   }
 }
 
@@ -67,6 +73,13 @@ fn App.place(edit self, edge: Size) {
 
   @review.place(edge)
   @notice = "Accepted {@depth(edge)}."
+}
+
+fn App.put_down(edit self, from: Size, to: Size) {
+  @set_mode(:cursor(to))
+  if to == from { return }
+  @review.move_boundary(from, to)
+  @notice = "Moved {@depth(from)} to {@depth(to)}."
 }
 
 pub fn App.refuse(edit self) {
@@ -140,6 +153,26 @@ pub fn App.take_out(edit self) {
   @notice = "Took out {@depth(edge)}."
 }
 
+pub fn App.pick_up(edit self) {
+  if @mode is :cursor(edge) and @review.zoning.verdict(edge) == :accepted {
+    @set_mode(:moving(edge, edge))
+  }
+}
+
+pub fn App.carry(edit self, direction: Direction) {
+  :moving(from, to) = @mode else return
+  next = to + direction.step
+  if @review.zoning.can_move(from, next) {
+    @set_mode(:moving(from, next))
+  } else {
+    @notice = @too_thin_text()
+  }
+}
+
+pub fn App.put_back(edit self) {
+  if @mode is :moving(from, _) { @set_mode(:cursor(from)) }
+}
+
 pub fn App.leave_cursor(edit self) {
   @review.unshift()
   @set_mode(:proposals)
@@ -166,6 +199,10 @@ pub fn App.undo(edit self) {
 }
 
 fn App.undone_text(self, change: Change) -> Text {
+  if change.moved_from is some(origin) {
+    return "Moved {@depth(change.edge)} back to {@depth(origin)}."
+  }
+
   match (change.was, change.now) {
     (some(verdict), _) => "{@depth(change.edge)} is {verdict.name} again."
     (none, some(verdict)) => "{@depth(change.edge)} is no longer {verdict.name}."

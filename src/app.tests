@@ -1,8 +1,11 @@
 // Reviews as she sees them: keys go in, and the screen is read back.
 import extra/term_ui as ui
+import ./core { Core }
 import ./helpers { core_from, hardness_rows, plain_lines }
+import ./model { Drilling, Length, Model }
+import ./sample_file
 import ./view
-import ./zoning { Zoning }
+import ./zoning { Verdict, Zoning }
 
 const up = "\x1b[A"
 const down = "\x1b[B"
@@ -13,7 +16,11 @@ const backspace = "\x7f"
 type Desk { state: App, session: ui.Session, window: (Int, Int), screen: Text = "" }
 
 fn Desk.new(rows: Str, window: (Int, Int) = (80, 24), min_thickness: Size = 200) -> Desk {
-  state = App { review: Review.new(Zoning.new(core_from(rows), min_thickness)) }
+  Desk.open(Zoning.new(core_from(rows), min_thickness), window)
+}
+
+fn Desk.open(start: Zoning, window: (Int, Int)) -> Desk {
+  state = App { review: Review.new(start) }
   var desk = Desk { state, session: ui.Session.new(window), window }
   desk.press("")
   desk
@@ -179,4 +186,218 @@ test "the cursor's sides pass a refusal, which can be replaced or taken out" {
   expect desk.zones() == "0.00–6.00 (10.0), 6.00–12.00 (50.0)"
   desk.check("u", ["1 zone ", "Refused boundary at 6.00 m", "6.00 m is refused again."])
   desk.check("x{escape}", ["Boundary at 6.00 m?"])
+}
+
+test "a boundary is carried as far as the minimum allows, and put down or put back" {
+  var desk = Desk.new(steps())
+  desk.press("aag0\rn")
+  before = desk.state.review
+  moving = "Move 4.00 m to 6.00 m? Strength 33.3%"
+  desk.check("m{down}{down}", [moving, "Average 0.00–6.00", "Average 6.00–8.00"])
+  desk.check(down, [moving, too_thin])
+  expect desk.state.review == before
+  if each(true, false) {
+    desk.check("a", ["Accepted boundary at 6.00 m", "Moved 4.00 m to 6.00 m."])
+    expect desk.zones() == "0.00–6.00 (23.3), 6.00–8.00 (50.0), 8.00–12.00 (30.0)"
+    desk.check("u", ["Place a boundary at 6.00 m?", "Moved 6.00 m back to 4.00 m."])
+  } else {
+    desk.check(escape, ["Accepted boundary at 4.00 m"])
+  }
+
+  expect desk.state.review == before
+}
+
+test "a boundary is carried past a refusal or onto it, and putting it where it was is no change" {
+  var desk = Desk.new(steps())
+  beside_refusal = Map.of_pairs<Size, Verdict>([(3, :accepted), (4, :refused)])
+  desk.press("rag8\rm{up.repeat(5)}a")
+  expect desk.zones() == "0.00–3.00 (10.0), 3.00–12.00 (36.7)"
+  expect desk.state.review.zoning.decisions == beside_refusal
+  desk.press("m{down}a")
+  expect desk.state.review.zoning.decisions == Map.of_pairs<Size, Verdict>([(4, :accepted)])
+  desk.press("mau")
+  expect desk.state.review.zoning.decisions == beside_refusal
+}
+
+test "however small the minimum, a boundary isn't carried onto another or onto an end" {
+  var desk = Desk.new(steps(), min_thickness: 1)
+  (from, key, to) = each((4, up, 1), (4, down, 7), (8, up, 5), (8, down, 11))
+  desk.check("aag{from}\rm{key.repeat(6)}", [
+    "Move {from}.00 m to {to}.00 m?",
+    "thinner than 0.01 m",
+  ])
+}
+
+test "a boundary that's being carried can be zoomed, and other keys do nothing" {
+  var desk = Desk.new(steps(), (60, 16))
+  desk.check("aag4\rm{down}z", ["Move 4.00 m to 5.00 m?", "\n0.00–5.00"])
+  for key in ["u", "x", "m", "r", "p", "n", "g", "l", "qq", "\r"] { desk.check_no_change(key) }
+}
+
+test "at 60 by 16 every page lists its keys, and a chart has its averages and nearest samples" {
+  var desk = Desk.new(twelve(), (60, 16))
+  (keys, help) = each(
+    ("", "a accept r refuse up shift down shift z zoom q finish\nl log g go u undo"),
+    ("g", "backspace erase enter go escape cancel"),
+    ("g\r", "backspace erase enter go escape cancel"),
+    (
+      "g6\r",
+      "a accept x take out m move up step down step p previous\n"
+        + "n next z zoom q finish l log g go u undo escape back",
+    ),
+    ("ag6\rm", "a put down up carry down carry z zoom escape put back"),
+    ("l", "up/down scroll l back escape back q finish g go u undo"),
+    ("a", "up/down scroll q finish g go u undo"),
+  )
+  desk.press(keys)
+  expect desk.screen.ends_with("\n{help}")
+  if not help.contains("scroll") {
+    desk.check("", [
+      " 6.00 m?", "Average 0.00–6.00", "\n5.00–6.00", "\n6.00–7.00", "Average 6.00–12.00",
+    ])
+  }
+}
+
+// A plain model of the cursor's keys, which works in depths and keeps a copy of the decisions from
+// before each change. `places` has each depth where samples meet, and the two ends.
+type Notebook {
+  places: List<Int>,
+  min_thickness: Int,
+  decisions: Map<Int, Verdict>,
+  earlier: List<Map<Int, Verdict>> = [],
+  cursor: Int = 0,
+  lifted: Int? = none,
+}
+
+fn Notebook.boundaries(self, except: Int?) -> List<Int> {
+  @places.filter(depth => {
+    @is_end(depth) or (@decisions.get(depth) == :accepted and except != depth)
+  })
+}
+
+fn Notebook.is_end(self, depth: Int) -> Bool { @places.first() == depth or @places.last() == depth }
+
+fn Notebook.fits(self, depth: Int) -> Bool {
+  @boundaries(@lifted).all(other => (other - depth).abs() >= @min_thickness)
+}
+
+fn Notebook.decide(edit self, depth: Int, verdict: Verdict?) {
+  @earlier.push(@decisions)
+  @decisions.swap_remove(@lifted else depth)
+  if verdict is some(given) { @decisions[depth] = given }
+}
+
+table Key    | bytes: Str {
+  accept     | "a"
+  refuse     | "r"
+  take_out   | "x"
+  pick_up    | "m"
+  undo       | "u"
+  previous   | "p"
+  next       | "n"
+  up_arrow   | up
+  down_arrow | down
+}
+
+fn Notebook.press(edit self, key: Key) {
+  (here, verdict) = (@cursor, copy @decisions.get(@cursor))
+  ahead = if key is :up_arrow | :previous {
+    @places.filter(depth => depth < here).reversed()
+  } else {
+    @places.filter(depth => depth > here)
+  }
+
+  match (key, @lifted) {
+    (:up_arrow | :down_arrow, some(_)) if @fits(ahead[0]) => @cursor = ahead[0]
+    (:up_arrow | :down_arrow, none) if not @is_end(ahead[0]) => @cursor = ahead[0]
+    (:previous | :next, none) =>
+      @cursor = ahead.first_where(depth => @decisions.has(depth)) else here
+    (:accept, some(origin)) => {
+      if here != origin { @decide(here, :accepted) }
+      @lifted = none
+    }
+    (:accept, none) if @fits(here) => @decide(here, :accepted)
+    (:take_out, none) if verdict is not none => @decide(here, none)
+    (:pick_up, none) if verdict == :accepted => @lifted = here
+    (:undo, none) => @decisions = @earlier.pop() else return
+    else => {}
+  }
+}
+
+fn Notebook.check(self, desk: Desk, hole: Model) {
+  here = meters(@cursor)
+  expect desk.screen.contains(match (@lifted, @decisions.get(@cursor)) {
+    (some(origin), _) => "Move {meters(origin)} m to {here} m?"
+    (_, none) => "Place a boundary at {here} m?"
+    (_, some(:accepted)) => "Accepted boundary at {here} m"
+    (_, some(:refused)) => "Refused boundary at {here} m"
+  })
+
+  others = @boundaries(@lifted else @cursor)
+  below = others.partition_point(depth => depth < @cursor)
+  for (top, bottom) in [(others[below - 1], @cursor), (@cursor, others[below])] {
+    expect desk.screen.contains(
+      "Average {meters(top)}–{meters(bottom)} {hole.chart_row(top, bottom)}"
+    )
+  }
+
+  zones = hole.zones(@boundaries(none).filter(depth => not @is_end(depth)))
+  printed = plain_lines(report.as_table(desk.state.review.zoning))
+  for at, (top, bottom) in zones {
+    expect printed[at + 1] == "{at + 1} {hole.shown_row(top, bottom)}"
+    expect bottom - top >= @min_thickness
+  }
+}
+
+// She may answer a proposal, then goes to a depth, presses some keys and leaves the cursor.
+// Beginning with a move makes those common.
+data Visit { answer: Verdict?, depth: u16, begins_with_move: Bool, keys: Keys }
+type Keys = List<Key> where it.size <= 8
+type Visits = List<Visit> where it.size <= 6
+
+test "any keys do what the model says, and undo retraces the decisions and proposals" (
+  drilling: Drilling,
+  min_thickness: Length,
+  visits: Visits,
+) {
+  hole = Model.new(drilling)
+  samples = sample_file.parse(hole.file)
+  if samples.size == 1 { return }
+  start = Zoning.new(Core.new(samples), min_thickness) catch zoning.HoleTooShort(_) { return }
+  places: List<Int> = [samples[0].top] + samples.map(one => one.bottom)
+  var desk = Desk.open(start, (60, 16))
+  var notes = Notebook { places, min_thickness, decisions: Map() }
+  var queues: List<List<Proposal>> = [desk.state.review.queue]
+  for visit in visits {
+    if visit.answer is some(verdict) and desk.state.review.current() is some(offered) {
+      notes.decide(places[offered.edge], verdict)
+      desk.press(if verdict is :accepted { "a" } else { "r" })
+      queues.push(desk.state.review.queue)
+    }
+
+    typed = places[0] + Int(visit.depth) % (places[places.size - 1] - places[0] + 1)
+    notes.cursor = places[1..places.size - 1].sorted_by(depth => (depth - typed).abs())[0]
+    desk.press("g{meters(typed)}\r")
+    notes.check(desk, hole)
+    opening: List<Key> = if visit.begins_with_move { [:accept, :pick_up] } else { [] }
+    for key in opening + visit.keys {
+      notes.press(key)
+      desk.press(key.bytes)
+      notes.check(desk, hole)
+      queues.push(desk.state.review.queue)
+      queues.truncate(notes.earlier.size + 1)
+    }
+
+    desk.press(escape.repeat(if notes.lifted.take() is none { 1 } else { 2 }))
+  }
+
+  for at in reverse 0..notes.earlier.size {
+    desk.press("u")
+    expect desk.state.review.queue == queues[at]
+    for edge, depth in places {
+      expect desk.state.review.zoning.verdict(edge) == notes.earlier[at].get(depth)
+    }
+  }
+
+  desk.check("u", ["There's nothing to undo."])
 }

@@ -483,9 +483,11 @@ test "a small window asks to be enlarged, and only Ctrl-C works there" {
   expect printed_zones() == ["1 0.00 12.00 12.00 12.00 100.0 30.0 - -"]
 }
 
-test "Ctrl-Z doesn't leave the screen from a small window" {
+test "Ctrl-Z doesn't leave the screen from a small window, the question or a move" {
   run_as_written()
-  Terminal.rows = 9
+  (rows, keys) = each((9, ""), (24, "g"), (24, "ag2\rm"))
+  Terminal.rows = rows
+  Stdin.after(500ms, keys)
   Stdin.after(2s, "\x1a")
   Stdin.after(4s, "\x03")
   _ = tasks.all(
@@ -549,4 +551,46 @@ test "the log comes back from a small window with the same zone highlighted" {
   expect code == 0 and after.text() == before.text()
   expect ui.highlighted_text(after) == ui.highlighted_text(before)
   expect ui.highlighted_text(after).contains("17.00 18.00")
+}
+
+test "Ctrl-C prints a boundary that's being carried where it was, and works in the question too" {
+  run_as_written()
+  Fs.files["core.csv"] =
+    concat([header, hardness_rows([10, 10, 10, 10, 50, 50, 50, 50, 30, 30, 30, 30])])
+  Stdin.after(1s, "aag0{each("\rnm\x1b[B\x1b[B\x1b[B", "")}\x03")
+  expect main() == 130
+  expect printed_zones() == [
+    "1 0.00 4.00 4.00 4.00 100.0 10.0 - -",
+    "2 4.00 8.00 4.00 4.00 100.0 50.0 - -",
+    "3 8.00 12.00 4.00 4.00 100.0 30.0 - -",
+  ]
+}
+
+test "the cursor comes back from a small window, and a narrow log leaves out its lengths" {
+  run_as_written()
+  Fs.files["core.csv"] = copy twelve.bytes
+  (Terminal.columns, Terminal.rows) = (60, 16)
+  Stdin.after(1s, "g7\r")
+  resize_after(2s, 80, 9)
+  Stdin.after(3s, "ag\x1b")
+  resize_after(4s, 60, 16)
+  Stdin.after(6s, "al")
+  resize_after(8s, 80, 24)
+  Stdin.after(10s, "q")
+  (code, (back, narrow, wide)) =
+    tasks.all(() => main(), () => (screen_in(5s), screen_in(2s), screen_in(2s)))
+  expect back.contains("1 zone ") and back.contains("Place a boundary at 7.00 m?")
+  expect narrow.contains(
+    "\nZone From m To m % Hardness Fractures Copper\n"
+      + "1 0.00 7.00 100.0 15.7 - -\n2 7.00 12.00 100.0 50.0 - -\n"
+  )
+  expect wide.contains("\nZone From m To m Length m Recovered m % Hardness Fractures Copper\n")
+  whole_row = "2 7.00 12.00 5.00 5.00 100.0 50.0 - -"
+  expect wide.contains("\n{whole_row}\n") and code == 0 and printed_zones()[1] == whole_row
+}
+
+test "Esc isn't lost when the next key arrives with it" {
+  run_as_written()
+  Stdin.after(1s, "g3\r\x1baq")
+  expect main() == 0 and Stdout.out.contains(second_zone)
 }

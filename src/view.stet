@@ -86,10 +86,14 @@ fn show_review(edit state: App, width: Size) {
     (none, _) => log_keys(edit state)
     (_, :proposals) => proposal_keys(edit state)
     (_, :cursor(_)) => cursor_keys(edit state)
+    (_, :moving(_, _)) => moving_keys(edit state)
   }
 
   ui.label(state.notice, style: Style { bold: true })
-  ui.key_help()
+  ui.row(gap: 2, () => {
+    if shown is none { log_table.key_help() }
+    ui.key_help()
+  })
 }
 
 // The keys are listed in the order that they're checked. On each page that's chosen so that, at 60
@@ -105,6 +109,7 @@ fn proposal_keys(edit state: App) {
 fn cursor_keys(edit state: App) {
   if ui.is_pressed(:char('a'), help: "accept") { state.accept() }
   if ui.is_pressed(:char('x'), help: "take out") { state.take_out() }
+  if ui.is_pressed(:char('m'), help: "move") { state.pick_up() }
   if ui.is_pressed(:up, help: "step") { state.step_cursor(:up) }
   if ui.is_pressed(:down, help: "step") { state.step_cursor(:down) }
   if ui.is_pressed(:char('p'), help: "previous") { state.jump(:up) }
@@ -122,12 +127,18 @@ fn chart_keys(edit state: App) {
   if ui.is_pressed(:char('u'), help: "undo") { state.undo() }
 }
 
+fn moving_keys(edit state: App) {
+  if ui.is_pressed(:char('a'), help: "put down") { state.accept() }
+  if ui.is_pressed(:up, help: "carry") { state.carry(:up) }
+  if ui.is_pressed(:down, help: "carry") { state.carry(:down) }
+  if ui.is_pressed(:char('z'), help: "zoom") { state.toggle_zoom() }
+  if ui.is_pressed(:escape, help: "put back") { state.put_back() }
+  _ = ui.is_pressed(:char('z'), mods: :ctrl)  // Or Ctrl-Z would still work.
+}
+
 fn log_keys(edit state: App) {
-  // The table takes the arrows, which are only here to be listed.
-  _ = ui.is_pressed(:up, help: "scroll")
-  _ = ui.is_pressed(:down, help: "scroll")
   if state.boundary() is not none
-      and (ui.is_pressed(:char('l'), help: "back") or ui.is_pressed(:escape)) {
+      and (ui.is_pressed(:char('l'), help: "back") or ui.is_pressed(:escape, help: "back")) {
     state.toggle_log()
   }
 
@@ -166,6 +177,7 @@ fn caption(state: App, boundary: Proposal) -> Text {
     (:cursor(_), none) => "Place a boundary at {depth}?  {strength}"
     (:cursor(_), some(:accepted)) => "Accepted boundary at {depth}  {strength}"
     (:cursor(_), some(:refused)) => "Refused boundary at {depth}  {strength}"
+    (:moving(from, _), _) => "Move {depth_text(current.hole, from)} to {depth}?  {strength}"
   }
 }
 

@@ -116,6 +116,12 @@ table Key    | bytes: Str {
   zoom       | "z"
   log        | "l"
   finish     | "q"
+  ask        | "g"
+  enter      | "\r"
+  go_to_15   | "g15\r"
+  take_out   | "x"
+  pick_up    | "m"
+  next       | "n"
 }
 
 table Window | size: (Int, Int) | request: Str? {
@@ -154,7 +160,7 @@ test "a review goes as if the window had never been too small, and no key had be
 
 fn spend(spell: Spell, edit session: ui.Session, edit state: App) -> Text {
   session.resize(spell.window.size)
-  for key in spell.keys { session.send_keys(key.bytes) }
+  for key in spell.keys { session.send_keys(key.bytes, uses_alt: false) }
   render(edit session, edit state, spell.window.size)
 }
 

@@ -23,8 +23,11 @@ with open("core.csv", "w") as core:
 child, terminal = start("core.csv", "--out", "log.csv")
 read_until(terminal, b"500.00")
 
-# Accept the first contact, shift the second and accept it, refuse the third, and finish.
-os.write(terminal, b"a" + UP + b"arqq")
+# Accept the first contact, shift the second and accept it, and refuse the third.
+os.write(terminal, b"a" + UP + b"ar")
+
+# Place boundaries at 100 m and 200 m, take out the first, move the second up 3 cm, and finish.
+os.write(terminal, b"g100\rag200\rapxnm" + UP * 3 + b"aqq")
 output = b""
 while piece := read(terminal):
     output += piece
@@ -34,7 +37,8 @@ assert b"Hole 0.00 2000.00 2000.00 1990.00 99.5" in b" ".join(output.split()), o
 with open("log.csv") as log:
     zones = log.read().splitlines()[1:]
 assert zones == [
-    "1,0.00,500.00,500.00,500.00,100.0,20.000000,12.000000,0.100000",
-    "2,500.00,1199.99,699.99,689.99,98.5,50.000000,4.000000,1.500000",
-    "3,1199.99,2000.00,800.01,800.01,100.0,62.999837,4.000000,0.500012",
+    "1,0.00,199.97,199.97,199.97,100.0,20.000000,12.000000,0.100000",
+    "2,199.97,500.00,300.03,300.03,100.0,20.000000,12.000000,0.100000",
+    "3,500.00,1199.99,699.99,689.99,98.5,50.000000,4.000000,1.500000",
+    "4,1199.99,2000.00,800.01,800.01,100.0,62.999837,4.000000,0.500012",
 ], zones
