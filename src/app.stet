@@ -14,15 +14,21 @@ pub type Mode =
   | cursor(edge: Size)
   | moving(from: Size, to: Size)  // The boundary stands at `from` until she puts it down.
 
-pub data App {
-  review: Review,
-  mode: Mode = :proposals,
-  prompt: Prompt? = none,
-  notice: Text = "",  // What the last key did.
-  zoom: Zoom = :samples,
-  wants_log: Bool = false,
-  selected_zone: Size = 0,
+pub type App {
+  pub readonly review: Review,
+  pub readonly mode: Mode = :proposals,
+  pub readonly notice: Text = "",  // What the last key did.
+  pub readonly zoom: Zoom = :samples,
+  pub readonly wants_log: Bool = false,
+  pub prompt: Prompt? = none,
+  pub selected_zone: Size = 0,
 }
+  claim every method {
+    @review.zoning.hole == old @review.zoning.hole
+      and @review.zoning.min_thickness == old @review.zoning.min_thickness
+  }
+
+pub fn App.new(take start: Review) -> App { App { review: start } }
 
 // The boundary that's charted. It's none while the log is shown.
 pub fn App.shown_boundary(self) -> Proposal? {
@@ -31,6 +37,11 @@ pub fn App.shown_boundary(self) -> Proposal? {
 
 // The boundary that she's working on. It's none when there's only the finished log.
 pub fn App.boundary(self) -> Proposal? {
+  claim match @mode {
+    :proposals => result == @review.current()
+    :cursor(edge) | :moving(_, edge) => result?.edge == edge
+  }
+
   match @mode {
     :proposals => @review.current()
     :cursor(edge) => @review.boundary(@review.zoning.around(edge), edge)
@@ -44,9 +55,10 @@ pub fn App.accept(edit self) {
   claim if (old self).boundary() returns some(shown) {
     match old @mode {
       :proposals => @review.zoning.has_set(before, shown.edge, :accepted)
-      _ if before.is_boundary(shown.edge) => identical(@review, old @review)
+      :cursor(_) if before.is_boundary(shown.edge) => identical(@review, old @review)
       :cursor(_) if not before.has_room(shown.edge) => identical(@review, old @review)
       :cursor(_) => @review.zoning.has_set(before, shown.edge, :accepted)
+      :moving(from, _) if shown.edge == from => identical(@review, old @review)
       :moving(from, _) => @review.zoning.has_moved(before, from, shown.edge)
     }
   }
@@ -78,6 +90,8 @@ fn App.place(edit self, edge: Size) {
 fn App.put_down(edit self, from: Size, to: Size) {
   @set_mode(:cursor(to))
   if to == from { return }
+
+  // allow(slow-guard): `carry` only stops where there's room, and this checks once for each move.
   @review.move_boundary(from, to)
   @notice = "Moved {@depth(from)} to {@depth(to)}."
 }
@@ -184,6 +198,7 @@ fn App.set_mode(edit self, mode: Mode) {
 }
 
 pub fn App.undo(edit self) {
+  claim @mode == old @mode
   claim if (old @review.zoning.changes).is_empty() {
     identical(@review, old @review)
   } else {

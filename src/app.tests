@@ -20,7 +20,7 @@ fn Desk.new(rows: Str, window: (Int, Int) = (80, 24), min_thickness: Size = 200)
 }
 
 fn Desk.open(start: Zoning, window: (Int, Int)) -> Desk {
-  state = App { review: Review.new(start) }
+  state = App.new(Review.new(start))
   var desk = Desk { state, session: ui.Session.new(window), window }
   desk.press("")
   desk

@@ -129,7 +129,7 @@ fn run(options: Options) -> ui.Ending {
     every report.as_table(printed) returned _ { saved == printed }
   }
 
-  var state = App { review: Review.new(load(options)) }
+  var state = App.new(Review.new(load(options)))
   if options.out is some(out) { check_can_save(out.path()) }
   ending = run_on_screen(edit state)
 

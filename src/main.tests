@@ -382,7 +382,7 @@ test "the printed, saved and on-screen logs have the zones that she saw and acce
   Env.arguments = ["core.csv", "-m", "0.01", "--out", "log.csv"]
 
   // She only knows the depths that the screen shows her. A refusal is kept as none.
-  var state = App { review: Review.new(load(cli.read<Options>("rocklog"))) }
+  var state = App.new(Review.new(load(cli.read<Options>("rocklog"))))
   var session = ui.Session.new(tall_window), decisions = List<Int?>()
   var screen = press("", edit session, edit state)
   for key in keys {
@@ -426,7 +426,7 @@ test "any allowed window has separate headings, the question and whole readings 
   hole = Model.new(drilling)
   Fs.files["core.csv"] = copy hole.file.bytes
   Env.arguments = ["core.csv", "-m", "0.01"]
-  var state = App { review: Review.new(load(cli.read<Options>("rocklog"))) }
+  var state = App.new(Review.new(load(cli.read<Options>("rocklog"))))
   window = (60 + each(0, 1, 2, 3, Int(extra_columns)), 16 + each(0, Int(extra_rows)))
   var session = ui.Session.new(window)
   screen = press("", edit session, edit state, window)

@@ -157,7 +157,7 @@ pub fn Review.refuse(edit self) {
 // Accepts a boundary of her own, whether or not it would be proposed.
 pub fn Review.place(edit self, edge: Size) {
   require @zoning.verdict(edge) != :accepted and 0 < edge < @zoning.hole.samples.size
-  require @zoning.can_accept(edge)
+  proved require @zoning.has_room(edge)
   claim @zoning.has_set(old @zoning, edge, :accepted) and @shift == 0
 
   @zoning.accept(edge)
@@ -230,6 +230,70 @@ pub proof fn strongest_is_offered(review: Review, stretch: Span, edge: Size, str
 
   claim review.queue.first() is some(offered)
     and (offered.strength > strength or (offered.strength == strength and offered.edge <= edge))
+}
+
+// The decisions and the proposals depend only on the changes that stand. Each undo drops just the
+// latest, so any number of them bring back exactly what she had before.
+pub proof fn undo_is_exact(before: Review, after: Review) {
+  require after.zoning.changes == before.zoning.changes
+  require after.zoning.hole == before.zoning.hole
+  require after.zoning.min_thickness == before.zoning.min_thickness
+  claim every edge: Size { after.zoning.verdict(edge) == before.zoning.verdict(edge) }
+  claim after.queue == before.queue
+
+  prove every proposal in before.queue { after.queue.has(proposal) } by {
+    is_proposed_in_both(before, after, proposal)
+  }
+
+  prove every proposal in after.queue { before.queue.has(proposal) } by {
+    is_proposed_in_both(after, before, proposal)
+  }
+
+  has_no_ties(before)
+  has_no_ties(after)
+  has_one_order(before.queue, after.queue)
+}
+
+// Each review's best for a stretch is as good as the other's, so they're the same.
+proof fn is_proposed_in_both(one: Review, other: Review, proposal: Proposal) {
+  require every edge: Size { one.zoning.verdict(edge) == other.zoning.verdict(edge) }
+  require one.zoning.hole == other.zoning.hole
+  require one.zoning.min_thickness == other.zoning.min_thickness
+  require one.queue.has(proposal)
+  claim other.queue.has(proposal)
+
+  prove identical(one.scale, other.scale)
+  prove other.zoning.is_stretch(proposal.stretch)
+  prove any best in other.queue {
+    best.stretch == proposal.stretch and is_as_good(best, proposal.strength, proposal.edge)
+  }
+
+  prove every best in other.queue {
+    if best.stretch == proposal.stretch { is_as_good(proposal, best.strength, best.edge) }
+  }
+}
+
+spec fn gets_worse(queue: [Proposal]) -> Bool {
+  every later in 0..queue.size {
+    every earlier in 0..later {
+      not is_as_good(queue[later], queue[earlier].strength, queue[earlier].edge)
+    }
+  }
+}
+
+// Different stretches share no edge.
+proof fn has_no_ties(review: Review) { claim gets_worse(review.queue) }
+
+proof fn has_one_order(one: [Proposal], other: [Proposal]) {
+  require gets_worse(one) and gets_worse(other)
+  require every proposal in one { other.has(proposal) }
+  require every proposal in other { one.has(proposal) }
+  claim one == other
+
+  if one.size > 0 and other.size > 0 {
+    prove one[0] == other[0]
+    has_one_order(one[1..], other[1..])
+  }
 }
 
 // Every boundary is at an end of the stretch or beyond it.

@@ -24,7 +24,7 @@ pub fn show(edit state: App, window: (Int, Int)) {
   // In a small window nothing changes, and the review can't be finished.
   claim if window.0 < 60 or window.1 < 16 { identical(state, old state) and ui.quit never called }
 
-  // Only her keys make a decision or take one back.
+  // Only her keys make a change or take one back.
   claim if state.review.zoning != old state.review.zoning {
     App.accept called or App.refuse called or App.take_out called or App.undo called
   }
@@ -48,6 +48,17 @@ pub fn show(edit state: App, window: (Int, Int)) {
   claim before overview.draw(_, _, marked) { marked is none or (old state).boundary() == marked }
 
   claim before App.accept(accepting) { caption called and identical(accepting, old state) }
+
+  claim before App.take_out(taking) { caption called and taking.mode == old state.mode }
+
+  // Typing a depth changes nothing, and nor does carrying a boundary until it's put down.
+  claim if old state.prompt is not none {
+    identical(state.review, old state.review) and ui.quit never called
+  }
+
+  claim if old state.mode is :moving(_, _) and not old state.wants_log {
+    App.accept called or identical(state.review, old state.review)
+  }
 
   // A key can arrive between a resize and its redraw, so both sizes have to be large enough.
   ui.with_size((columns, rows) => {

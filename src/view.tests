@@ -6,12 +6,12 @@ const down = "\x1b[B"
 
 fn three_rocks() -> App {
   rows = hardness_rows([10, 10, 10, 10, 90, 90, 90, 90, 80, 80, 80, 80])
-  App { review: Review.new(Zoning.new(core_from(rows), 200)) }
+  App.new(Review.new(Zoning.new(core_from(rows), 200)))
 }
 
 fn thirty_layers() -> App {
   rows = hardness_rows(List.filled_by(30, at => at))
-  App { review: Review.new(Zoning.new(core_from(rows), 100)) }
+  App.new(Review.new(Zoning.new(core_from(rows), 100)))
 }
 
 fn render(edit session: ui.Session, edit state: App, window: (Int, Int) = (80, 24)) -> Text {
@@ -94,7 +94,7 @@ test "any core can be drawn at any size, after any keys" (
   rows: u8,
   choices: List<u8>,
 ) {
-  var state = App { review: Review.new(Zoning.new(core_of(pieces), 1)) }
+  var state = App.new(Review.new(Zoning.new(core_of(pieces), 1)))
   window = (Int(columns), Int(rows))
   var session = ui.Session.new(window)
   _ = render(edit session, edit state, window)

@@ -158,7 +158,20 @@ pub fn Zoning.move(edit self, from: Size, to: Size) {
   proved require @verdict(from) == :accepted and to != from and @has_room_to_move(from, to)
   claim @has_moved(old self, from, to)
 
-  @apply(Change { edge: to, was: @verdict(to), now: :accepted, moved_from: from })
+  change = Change { edge: to, was: @verdict(to), now: :accepted, moved_from: from }
+  prove every edge: Size {
+    verdict_after(@changes + [change], edge)
+      == if edge == to {
+        some(Verdict.accepted)
+      } else if edge == from {
+        none
+      } else {
+        @verdict(edge)
+      }
+  }
+
+  prove leaves_allowed_zones(@changes + [change], @hole.samples, @min_thickness)
+  @apply(change)
 }
 
 fn Zoning.apply(edit self, change: Change) {
@@ -235,7 +248,7 @@ fn Zoning.is_clear_of(self, edge: Size, other: Size) -> Bool {
 }
 
 pub fn Zoning.edges(self, verdict: Verdict) -> List<Size> {
-  @decisions.keys().filter(edge => @verdict(edge) == verdict)
+  @decisions.filter_map((edge, given) => if given == verdict { some(edge) } else { none })
 }
 
 // From the nearest boundary above the edge to the nearest below it, past any refusals.
