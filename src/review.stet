@@ -249,8 +249,8 @@ pub proof fn undo_is_exact(before: Review, after: Review) {
     is_proposed_in_both(after, before, proposal)
   }
 
-  has_no_ties(before)
-  has_no_ties(after)
+  has_no_ties(before)  // So these proposals can only be in one order.
+  has_no_ties(after)   // And so can these.
   has_one_order(before.queue, after.queue)
 }
 
@@ -291,7 +291,7 @@ proof fn has_one_order(one: [Proposal], other: [Proposal]) {
   claim one == other
 
   if one.size > 0 and other.size > 0 {
-    prove one[0] == other[0]
+    prove one[0] == other[0]  // Each is the best of the same proposals.
     has_one_order(one[1..], other[1..])
   }
 }
@@ -306,13 +306,13 @@ proof fn room_in_stretch_is_enough(current: Zoning, stretch: Span, edge: Size) {
 
   // A boundary above the stretch is no nearer than its top.
   prove every other in 0..=stretch.start { samples[other].top <= samples[stretch.start].top } by {
-    sample.goes_down(samples, other, stretch.start)
+    sample.goes_down(samples, other, stretch.start)  // Depths grow down the hole.
   }
 
   // In the same way, a boundary below the stretch is no nearer than its bottom.
   prove every other in stretch.end..=samples.size {
     samples[stretch.end - 1].bottom <= samples[other - 1].bottom
   } by {
-    sample.goes_down(samples, stretch.end - 1, other - 1)
+    sample.goes_down(samples, stretch.end - 1, other - 1)  // Depths grow down the hole.
   }
 }

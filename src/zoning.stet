@@ -35,6 +35,19 @@ spec fn verdict_after(changes: [Change], edge: Int) -> Verdict? {
   verdict_after(changes[..changes.size - 1], edge)
 }
 
+proof fn keeps_other_verdicts(changes: [Change], change: Change) {
+  claim every edge: Size {
+    verdict = verdict_after(changes + [change], edge)
+    if edge == change.edge {
+      verdict == change.now
+    } else if change.moved_from == edge {
+      verdict is none
+    } else {
+      verdict == verdict_after(changes, edge)
+    }
+  }
+}
+
 // Each change knows what it replaced, and left zones that are allowed. So it's safe to take back
 // any number of them.
 spec fn is_sound(changes: [Change], samples: [Sample], min_thickness: Int) -> Bool {
@@ -136,7 +149,10 @@ pub fn Zoning.accept(edit self, edge: Size) {
   proved require 0 < edge < @hole.samples.size and not @is_boundary(edge) and @has_room(edge)
   claim @has_set(old self, edge, :accepted)
 
-  @apply(Change { edge, was: @verdict(edge), now: :accepted })
+  change = Change { edge, was: @verdict(edge), now: :accepted }
+  proof keeps_other_verdicts(@changes, change)  // So only the new boundary needs room.
+  prove leaves_allowed_zones(@changes + [change], @hole.samples, @min_thickness)
+  @apply(change)
 }
 
 pub fn Zoning.refuse(edit self, edge: Size) {
@@ -159,17 +175,7 @@ pub fn Zoning.move(edit self, from: Size, to: Size) {
   claim @has_moved(old self, from, to)
 
   change = Change { edge: to, was: @verdict(to), now: :accepted, moved_from: from }
-  prove every edge: Size {
-    verdict_after(@changes + [change], edge)
-      == if edge == to {
-        some(Verdict.accepted)
-      } else if edge == from {
-        none
-      } else {
-        @verdict(edge)
-      }
-  }
-
+  proof keeps_other_verdicts(@changes, change)  // So only the new boundary needs room.
   prove leaves_allowed_zones(@changes + [change], @hole.samples, @min_thickness)
   @apply(change)
 }
