@@ -27,7 +27,7 @@ None.
 - Keys pressed in a small window are dropped, even Ctrl-Z. They work again once the review has been redrawn.
 - Ctrl-Z is also dropped while a depth is being asked for, and while a boundary is being carried.
 - Esc and a key that follows at once are two keys. So Alt and a letter act as Esc and that letter.
-- A typed depth goes by its value, so `3.`, `.5` and `103.500` will do. It may be of any length, and its end stays in view. The message about a wrong one stays until the question closes.
+- A typed depth goes by its value, so `3.`, `.5` and `103.500` will do. Pasted text is dropped. The answer may be of any length, and its end stays in view. The message about a wrong one stays until the question closes.
 - Carrying a boundary onto another, or onto an end of the hole, counts as making a zone too thin.
 - A refusal that was replaced only comes back by `u`, and not when its boundary is moved away or taken out.
 - `u` brings a proposal back unshifted. From the log it returns to the cursor if there is one, or else to any proposals.
