@@ -1,7 +1,8 @@
 # Notes
 
 ## Open questions about the spec
-None.
+- Should a resumed log keep zones that are thinner than today's minimum? A log doesn't say what minimum it was made with. Rule 2 forbids such a zone and rule 10 forbids dropping a boundary, so the log is refused. To resume it, give the smaller `--min-thickness` again.
+- Should a log be checked against the hole's name? Only its `from_m` and `to_m` are used, and `--out` saves no name. So rule 7 is taken to be about the samples, and another hole's log is resumed if its depths fit.
 
 ## Rules that must always hold
 1. My zones cover the hole exactly, in whole centimeters, with no gap and no overlap.
@@ -13,6 +14,8 @@ None.
 7. A file that names two holes in one of the hole columns never gives me a log.
 8. No decision is made or taken back while the window is too small, which is under 60 columns or under 16 rows.
 9. A change touches only the depths that I chose, and `u` brings back exactly the decisions and proposals from before it, however many changes I take back.
+10. Every boundary in a log that I resume comes back at exactly its depth, with no others, or the review doesn't begin. Those count as boundaries that I accepted, but resuming isn't a change, so `u` never takes it back.
+11. If I resume with the same samples and finish without a change, I save the same log again.
 
 ## Other rules
 - The hole runs from the top of its shallowest row to the bottom of its deepest, so it needn't begin at 0. Core that was lost at either end needs a row with nothing recovered.
@@ -33,10 +36,15 @@ None.
 - `u` brings a proposal back unshifted. From the log it returns to the cursor if there is one, or else to any proposals.
 - The log on the screen chooses its columns by all of its zones, so scrolling doesn't change them. If it's still too wide, its averages are cut before its depths.
 - At every allowed size, a space at least separates the headings. A number, or a heading of the log, that doesn't fit on the screen ends in an ellipsis. The printed and saved logs are never cut.
+- A list of keys only breaks between one key's words and the next key.
 - A percentage of recovery is rounded down, so 100.0 means that nothing was lost.
 - Rows and columns may be in any order, column names in any case, and other columns are ignored, even if they share a name or aren't UTF-8. A blank row is skipped. A reading is rounded to six places.
 - Each hole column is checked by itself, even if two have the same heading. Names are compared byte for byte, apart from ASCII whitespace around them and the case of A to Z. The first row whose name differs from its column's first is the one reported, ahead of any overlap or any mistake in its numbers.
 - A file is refused, with the line first, for broken CSV, a needed column that's missing or repeated, a row with too few or too many cells, overlapping rows, a part of a centimeter, more recovered than drilled, a reading where nothing was recovered, or a reading that's negative or not a number, such as a lab's -99 or <0.01.
 - A file that begins with either UTF-16 byte order mark is refused for its encoding.
 - A hole that's shorter than the minimum thickness is refused, and so is an `--out` file that already exists or can't be made. Both are refused before the review begins.
+- A resumed log's CSV, encoding, headings, blank rows and depths are read as the samples' are, but its rows have to be in order.
+- A resumed zone's thickness is judged once the first zone has grown to the top of the hole, and the last to its bottom. A row isn't the last if another follows it, even one that can't be read.
+- A log's refusal begins `rocklog: --resume: `, and names the first line at fault, whatever the fault. Within a row the order is its cells, meeting the zone before, its depths in the samples, and its thickness. No line is named for a log that has no zones.
+- A mistake in the samples, or a hole that's too short, is reported before one in a resumed log, and that before a problem with `--out`.
 - The exit code is 0 for a finished log, 1 for a problem with a file or the terminal, 2 for a wrong option and 130 after Ctrl-C. A signal such as SIGTERM prints the log so far, and then ends the program with that signal.
