@@ -258,6 +258,31 @@ test "at 60 by 16 every page lists its keys, and a chart has its averages and ne
   }
 }
 
+test "at any width each key is on the same line as its words, and the chart still has room" {
+  (keys, listed) = each(
+    ("", "a accept|r refuse|up shift|down shift|z zoom|q finish|l log|g go|u undo"),
+    ("g", "backspace erase|enter go|escape cancel"),
+    (
+      "g6\r",
+      "a accept|x take out|m move|up step|down step|p previous|n next|"
+        + "z zoom|q finish|l log|g go|u undo|escape back",
+    ),
+    ("ag6\rm", "a put down|up carry|down carry|z zoom|escape put back"),
+    ("l", "up/down scroll|l back|escape back|q finish|g go|u undo"),
+    ("a", "up/down scroll|q finish|g go|u undo"),
+  )
+  for width in 60..=130 {
+    var desk = Desk.new(twelve(), (width, 16))
+    desk.check(keys, listed.split('|').list())
+    expect desk.screen.replace("\n", " ").ends_with(listed.replace("|", " "))
+    if not listed.contains("scroll") {
+      desk.check("", [
+        " 6.00 m?", "Average 0.00–6.00", "\n5.00–6.00", "\n6.00–7.00", "Average 6.00–12.00",
+      ])
+    }
+  }
+}
+
 // A plain model of the cursor's keys, which works in depths and keeps a copy of the decisions from
 // before each change. `places` has each depth where samples meet, and the two ends.
 type Notebook {

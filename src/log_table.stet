@@ -1,6 +1,5 @@
 // The log as a table on the screen, with as many of its columns as fit.
 import extra/term_ui as ui
-import extra/tui { Run, Style }
 import ./core { Core, Span }
 import ./report
 import ./review { Review }
@@ -47,11 +46,6 @@ pub fn show(shown: Review, selected: Size, screen_width: Size) -> Size {
 pub fn hide(shown: Review) {
   (top, _) = ui.visible_items("zones")
   ui.column(height: :fixed(0), () => { _ = show(shown, top, 0) })
-}
-
-// `ui.key_help` leaves out the keys that a table takes for itself.
-pub fn key_help() {
-  ui.styled_text([Run { text: "up/down" }, Run { text: " scroll", style: ui.theme().muted }])
 }
 
 // Every zone counts, even if it's out of view, so that no column comes or goes as she scrolls.

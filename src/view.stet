@@ -4,6 +4,7 @@ import extra/tui { Style }
 import ./app { App }
 import ./chart
 import ./contrast { Proposal, Strength }
+import ./key_list { KeyList }
 import ./log_table
 import ./overview
 import ./report { depth_text, span_text }
@@ -93,71 +94,69 @@ fn show_review(edit state: App, width: Size) {
     return prompt_keys(edit state)
   }
 
+  var keys = KeyList.new()
   match (shown, state.mode) {
-    (none, _) => log_keys(edit state)
-    (_, :proposals) => proposal_keys(edit state)
-    (_, :cursor(_)) => cursor_keys(edit state)
-    (_, :moving(_, _)) => moving_keys(edit state)
+    (none, _) => log_keys(edit state, edit keys)
+    (_, :proposals) => proposal_keys(edit state, edit keys)
+    (_, :cursor(_)) => cursor_keys(edit state, edit keys)
+    (_, :moving(_, _)) => moving_keys(edit state, edit keys)
   }
 
   ui.label(state.notice, style: Style { bold: true })
-  ui.row(gap: 2, () => {
-    if shown is none { log_table.key_help() }
-    ui.key_help()
-  })
+  keys.draw(width)
 }
 
-// The keys are listed in the order that they're checked. On each page that's chosen so that, at 60
-// columns, no line ends between a key and its help.
-fn proposal_keys(edit state: App) {
-  if ui.is_pressed(:char('a'), help: "accept") { state.accept() }
-  if ui.is_pressed(:char('r'), help: "refuse") { state.refuse() }
-  if ui.is_pressed(:up, help: "shift") { state.shift(:up) }
-  if ui.is_pressed(:down, help: "shift") { state.shift(:down) }
-  chart_keys(edit state)
+fn proposal_keys(edit state: App, edit keys: KeyList) {
+  if keys.offer(:char('a'), "accept") { state.accept() }
+  if keys.offer(:char('r'), "refuse") { state.refuse() }
+  if keys.offer(:up, "shift") { state.shift(:up) }
+  if keys.offer(:down, "shift") { state.shift(:down) }
+  chart_keys(edit state, edit keys)
 }
 
-fn cursor_keys(edit state: App) {
-  if ui.is_pressed(:char('a'), help: "accept") { state.accept() }
-  if ui.is_pressed(:char('x'), help: "take out") { state.take_out() }
-  if ui.is_pressed(:char('m'), help: "move") { state.pick_up() }
-  if ui.is_pressed(:up, help: "step") { state.step_cursor(:up) }
-  if ui.is_pressed(:down, help: "step") { state.step_cursor(:down) }
-  if ui.is_pressed(:char('p'), help: "previous") { state.jump(:up) }
-  if ui.is_pressed(:char('n'), help: "next") { state.jump(:down) }
-  chart_keys(edit state)
-  if ui.is_pressed(:escape, help: "back") { state.leave_cursor() }
+fn cursor_keys(edit state: App, edit keys: KeyList) {
+  if keys.offer(:char('a'), "accept") { state.accept() }
+  if keys.offer(:char('x'), "take out") { state.take_out() }
+  if keys.offer(:char('m'), "move") { state.pick_up() }
+  if keys.offer(:up, "step") { state.step_cursor(:up) }
+  if keys.offer(:down, "step") { state.step_cursor(:down) }
+  if keys.offer(:char('p'), "previous") { state.jump(:up) }
+  if keys.offer(:char('n'), "next") { state.jump(:down) }
+  chart_keys(edit state, edit keys)
+  if keys.offer(:escape, "back") { state.leave_cursor() }
 }
 
 // These work alike on a proposal and on the cursor.
-fn chart_keys(edit state: App) {
-  if ui.is_pressed(:char('z'), help: "zoom") { state.toggle_zoom() }
-  if ui.is_pressed(:char('q'), help: "finish") { state.ask_to_finish() }
-  if ui.is_pressed(:char('l'), help: "log") { state.toggle_log() }
-  if ui.is_pressed(:char('g'), help: "go") { state.ask_for_depth() }
-  if ui.is_pressed(:char('u'), help: "undo") { state.undo() }
+fn chart_keys(edit state: App, edit keys: KeyList) {
+  if keys.offer(:char('z'), "zoom") { state.toggle_zoom() }
+  if keys.offer(:char('q'), "finish") { state.ask_to_finish() }
+  if keys.offer(:char('l'), "log") { state.toggle_log() }
+  if keys.offer(:char('g'), "go") { state.ask_for_depth() }
+  if keys.offer(:char('u'), "undo") { state.undo() }
 }
 
-fn moving_keys(edit state: App) {
-  if ui.is_pressed(:char('a'), help: "put down") { state.accept() }
-  if ui.is_pressed(:up, help: "carry") { state.carry(:up) }
-  if ui.is_pressed(:down, help: "carry") { state.carry(:down) }
-  if ui.is_pressed(:char('z'), help: "zoom") { state.toggle_zoom() }
-  if ui.is_pressed(:escape, help: "put back") { state.put_back() }
+fn moving_keys(edit state: App, edit keys: KeyList) {
+  if keys.offer(:char('a'), "put down") { state.accept() }
+  if keys.offer(:up, "carry") { state.carry(:up) }
+  if keys.offer(:down, "carry") { state.carry(:down) }
+  if keys.offer(:char('z'), "zoom") { state.toggle_zoom() }
+  if keys.offer(:escape, "put back") { state.put_back() }
   _ = ui.is_pressed(:char('z'), mods: :ctrl)  // Or Ctrl-Z would still work.
 }
 
-fn log_keys(edit state: App) {
+fn log_keys(edit state: App, edit keys: KeyList) {
+  keys.add("up/down", "scroll")
   if state.boundary() is not none
-      and (ui.is_pressed(:char('l'), help: "back") or ui.is_pressed(:escape, help: "back")) {
+      and (keys.offer(:char('l'), "back") or keys.offer(:escape, "back")) {
     state.toggle_log()
   }
 
-  if ui.is_pressed(:char('q'), help: "finish") { ui.quit() }
-  if ui.is_pressed(:char('g'), help: "go") { state.ask_for_depth() }
-  if ui.is_pressed(:char('u'), help: "undo") { state.undo() }
+  if keys.offer(:char('q'), "finish") { ui.quit() }
+  if keys.offer(:char('g'), "go") { state.ask_for_depth() }
+  if keys.offer(:char('u'), "undo") { state.undo() }
 }
 
+// These fit on one line of any window, so the question leaves listing them to `ui.key_help`.
 fn prompt_keys(edit state: App) {
   if edit state.prompt is some(prompt) { ui.intercept_keys(event => prompt.take_key(event)) }
   _ = ui.is_pressed(:backspace, help: "erase")  // The prompt has taken it, so this only lists it.
