@@ -26,6 +26,7 @@ pub type App {
   claim every method {
     @review.zoning.hole == old @review.zoning.hole
       and @review.zoning.min_thickness == old @review.zoning.min_thickness
+      and @review.zoning.resumed == old @review.zoning.resumed
   }
 
 pub fn App.new(take start: Review) -> App { App { review: start } }

@@ -35,7 +35,9 @@ pub type Review {
       and @zoning.has_room(first.edge + @shift)
   }
   claim every method {
-    @zoning.hole == old @zoning.hole and @zoning.min_thickness == old @zoning.min_thickness
+    @zoning.hole == old @zoning.hole
+      and @zoning.min_thickness == old @zoning.min_thickness
+      and @zoning.resumed == old @zoning.resumed
   }
 
 pub fn Review.new(take start: Zoning) -> Review {
@@ -232,9 +234,10 @@ pub proof fn strongest_is_offered(review: Review, stretch: Span, edge: Size, str
     and (offered.strength > strength or (offered.strength == strength and offered.edge <= edge))
 }
 
-// The decisions and the proposals depend only on the changes that stand. Each undo drops just the
-// latest, so any number of them bring back exactly what she had before.
+// The decisions and the proposals depend only on what she began with, and the changes that stand.
+// Each undo drops just the latest, so any number of them bring back exactly what she had before.
 pub proof fn undo_is_exact(before: Review, after: Review) {
+  require after.zoning.resumed == before.zoning.resumed
   require after.zoning.changes == before.zoning.changes
   require after.zoning.hole == before.zoning.hole
   require after.zoning.min_thickness == before.zoning.min_thickness

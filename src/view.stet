@@ -21,6 +21,7 @@ const min_rows = 16
 pub fn show(edit state: App, window: (Int, Int)) {
   claim state.review.zoning.hole == old state.review.zoning.hole
   claim state.review.zoning.min_thickness == old state.review.zoning.min_thickness
+  claim state.review.zoning.resumed == old state.review.zoning.resumed
 
   // In a small window nothing changes, and the review can't be finished.
   claim if window.0 < 60 or window.1 < 16 { identical(state, old state) and ui.quit never called }

@@ -11,63 +11,81 @@ pub data Change { edge: Size, was: Verdict?, now: Verdict?, moved_from: Size? = 
 
 pub data HoleTooShort { length: Cm }
 
-// `changes` are those that she hasn't taken back, oldest first, and `decisions` is what they leave.
+// `resumed` has the boundaries that she began with. `changes` are those that she has made since and
+// hasn't taken back, oldest first, and `decisions` is what they leave.
 pub type Zoning {
   pub readonly hole: Frozen<Core>,
   pub readonly min_thickness: Cm,
+  pub readonly resumed: List<Size> = [],
   pub readonly changes: List<Change> = [],
   pub readonly decisions: Map<Size, Verdict> = Map(),
 }
-  claim every edge: Size { @decisions.get(edge) == verdict_after(@changes, edge) }
-  claim is_sound(@changes, @hole.samples, @min_thickness)
+  claim every edge: Size {
+    @decisions.get(edge) == verdict_after(@resumed, @changes, edge)
+  }
+  claim is_sound(@resumed, @changes, @hole.samples, @min_thickness)
   claim every edge, _ in @decisions { 0 < edge < @hole.samples.size }
   claim every upper in 0..@hole.samples.size {
     every lower in upper + 1..=@hole.samples.size {
       if @is_boundary(upper) and @is_boundary(lower) { @distance(upper, lower) >= @min_thickness }
     }
   }
-  claim every method { @hole == old @hole and @min_thickness == old @min_thickness }
+  claim every method {
+    @hole == old @hole and @min_thickness == old @min_thickness and @resumed == old @resumed
+  }
 
-spec fn verdict_after(changes: [Change], edge: Int) -> Verdict? {
-  latest = try changes.last()
+spec fn verdict_after(resumed: [Size], changes: [Change], edge: Int) -> Verdict? {
+  latest = changes.last() else return if resumed.has(edge) { :accepted } else { none }
   if edge == latest.edge { return latest.now }
   if latest.moved_from == edge { return none }
-  verdict_after(changes[..changes.size - 1], edge)
+  verdict_after(resumed, changes[..changes.size - 1], edge)
 }
 
-proof fn keeps_other_verdicts(changes: [Change], change: Change) {
+proof fn keeps_other_verdicts(resumed: [Size], changes: [Change], change: Change) {
   claim every edge: Size {
-    verdict = verdict_after(changes + [change], edge)
+    verdict = verdict_after(resumed, changes + [change], edge)
     if edge == change.edge {
       verdict == change.now
     } else if change.moved_from == edge {
       verdict is none
     } else {
-      verdict == verdict_after(changes, edge)
+      verdict == verdict_after(resumed, changes, edge)
     }
   }
 }
 
 // Each change knows what it replaced, and left zones that are allowed. So it's safe to take back
 // any number of them.
-spec fn is_sound(changes: [Change], samples: [Sample], min_thickness: Int) -> Bool {
-  if not leaves_allowed_zones(changes, samples, min_thickness) { return false }
+spec fn is_sound(
+  resumed: [Size],
+  changes: [Change],
+  samples: [Sample],
+  min_thickness: Int,
+) -> Bool {
+  if not leaves_allowed_zones(resumed, changes, samples, min_thickness) { return false }
   latest = changes.last() else return true
   earlier = changes[..changes.size - 1]
-  latest.was == verdict_after(earlier, latest.edge)
-    and (if latest.moved_from is some(origin) { verdict_after(earlier, origin) == :accepted })
-    and is_sound(earlier, samples, min_thickness)
+  latest.was == verdict_after(resumed, earlier, latest.edge)
+    and (if latest.moved_from is some(origin) {
+      verdict_after(resumed, earlier, origin) == :accepted
+    })
+    and is_sound(resumed, earlier, samples, min_thickness)
 }
 
 // Every decision is inside the hole, and no two boundaries are closer than the minimum.
-spec fn leaves_allowed_zones(changes: [Change], samples: [Sample], min_thickness: Int) -> Bool {
+spec fn leaves_allowed_zones(
+  resumed: [Size],
+  changes: [Change],
+  samples: [Sample],
+  min_thickness: Int,
+) -> Bool {
   (every edge: Size {
-    verdict_after(changes, edge) is none or 0 < edge < samples.size
+    verdict_after(resumed, changes, edge) is none or 0 < edge < samples.size
   })
     and every upper in 0..samples.size {
       every lower in upper + 1..=samples.size {
-        if (upper == 0 or verdict_after(changes, upper) == :accepted)
-            and (lower == samples.size or verdict_after(changes, lower) == :accepted) {
+        if (upper == 0 or verdict_after(resumed, changes, upper) == :accepted)
+            and (lower == samples.size or verdict_after(resumed, changes, lower) == :accepted) {
           samples[lower - 1].bottom - samples[upper].top >= min_thickness
         }
       }
@@ -144,14 +162,27 @@ pub fn Zoning.new(take hole: Core, min_thickness: Cm) -> Zoning {
   Zoning { hole: Frozen.of(hole), min_thickness }
 }
 
+// The same hole and minimum, starting again from these zones, with no change to take back.
+pub fn Zoning.resumed_with(self, zones: [Span]) -> Zoning {
+  proved require covers(zones, @hole.samples.size)
+  proved require every zone in zones {
+    zone.end <= @hole.samples.size and @distance(zone.start, zone.end) >= @min_thickness
+  }
+
+  resumed = zones[1..].map(zone => zone.start)
+  var decisions = Map<Size, Verdict>()
+  for edge in resumed { decisions[edge] = :accepted }
+  Zoning { hole: @hole, min_thickness: @min_thickness, resumed, decisions }
+}
+
 // This replaces any refusal at the edge.
 pub fn Zoning.accept(edit self, edge: Size) {
   proved require 0 < edge < @hole.samples.size and not @is_boundary(edge) and @has_room(edge)
   claim @has_set(old self, edge, :accepted)
 
   change = Change { edge, was: @verdict(edge), now: :accepted }
-  proof keeps_other_verdicts(@changes, change)  // So only the new boundary needs room.
-  prove leaves_allowed_zones(@changes + [change], @hole.samples, @min_thickness)
+  proof keeps_other_verdicts(@resumed, @changes, change)  // So only the new boundary needs room.
+  prove leaves_allowed_zones(@resumed, @changes + [change], @hole.samples, @min_thickness)
   @apply(change)
 }
 
@@ -175,13 +206,13 @@ pub fn Zoning.move(edit self, from: Size, to: Size) {
   claim @has_moved(old self, from, to)
 
   change = Change { edge: to, was: @verdict(to), now: :accepted, moved_from: from }
-  proof keeps_other_verdicts(@changes, change)  // So only the new boundary needs room.
-  prove leaves_allowed_zones(@changes + [change], @hole.samples, @min_thickness)
+  proof keeps_other_verdicts(@resumed, @changes, change)  // So only the new boundary needs room.
+  prove leaves_allowed_zones(@resumed, @changes + [change], @hole.samples, @min_thickness)
   @apply(change)
 }
 
 fn Zoning.apply(edit self, change: Change) {
-  proved require is_sound(@changes + [change], @hole.samples, @min_thickness)
+  proved require is_sound(@resumed, @changes + [change], @hole.samples, @min_thickness)
 
   if change.moved_from is some(origin) { set(edit @decisions, origin, none) }
   set(edit @decisions, change.edge, change.now)

@@ -73,3 +73,22 @@ test "undo brings back what was replaced, moved or taken out" {
   expect zoning.decisions != before.decisions
   expect zoning.undo() is not none and zoning == before
 }
+
+test "resumed boundaries can be changed like any others, and undo stops at them" {
+  start = ten_meters(200).resumed_with([
+    Span { start: 0, end: 3 },
+    Span { start: 3, end: 8 },
+    Span { start: 8, end: 10 },
+  ])
+  var zoning = copy start
+  (change, expected): (Int, List<Size>) = each((0, [3, 5, 8, 10]), (1, [6, 8, 10]), (2, [8, 10]))
+  match change {
+    0 => zoning.accept(5)
+    1 => zoning.move(3, 6)
+    else => zoning.take_out(3)
+  }
+
+  expect ends(zoning.zones()) == expected
+  expect zoning.undo() is not none and zoning.undo() is none
+  expect zoning == start and ends(zoning.zones()) == [3, 8, 10]
+}
