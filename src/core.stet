@@ -117,6 +117,12 @@ pub fn Core.depth(self, edge: Size) -> Cm {
   if edge == 0 { @samples[0].top } else { @samples[edge - 1].bottom }
 }
 
+// It's none unless a sample begins or ends at exactly this depth.
+pub fn Core.edge_at(self, depth: Cm) -> Size? {
+  edge = @samples.partition_point(one => one.top < depth)
+  if @depth(edge) == depth { edge } else { none }
+}
+
 pub fn Core.thickness(self, span: Span) -> Cm {
   require span.end <= @samples.size
   claim result == @samples[span.end - 1].bottom - @samples[span.start].top

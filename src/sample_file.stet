@@ -1,4 +1,4 @@
-// Reads a hole's samples from CSV.
+// Reads a hole's samples from CSV. log_file shares its way of reading headings and depths.
 import csv
 import system { unquoted_line }
 import ./sample { Cm, Measure, Meters, Millionths, Reading, Sample }
@@ -163,19 +163,22 @@ fn read_rows(text: Str) -> List<Row> {
   claim if succeeds { is_one_hole(records[0], records[1..]) }
 
   // The names come from the first record, and each sample's cells are a record, unchanged.
-  claim before read_header(cells) { is_as_written(cells, records[0]) }
+  claim before read_header(cells, _) { is_as_written(cells, records[0]) }
   claim before read_sample(record) {
     any written in records { is_as_written(record.cells, written) }
   }
 
   claim before read_sample(record) {
-    any read_header(_) returned header { record.names == header }
+    any read_header(_, _) returned header { record.names == header }
   }
 
   // csv.named_reader would refuse a repeated name even among the columns that aren't needed.
   var reader = csv.reader(text, ','), rows = List<Row>()
   if not reader.next() { fail Invalid { line: 1, problem: :no_column(columns[0]) } }
-  names = read_header(reader.row) catch problem { fail Invalid { line: reader.line, problem } }
+  names = read_header(reader.row, columns) catch problem {
+    fail Invalid { line: reader.line, problem }
+  }
+
   var holes = List<HoleName?>.filled(names.size, none)
 
   prove records.size > 0 and records[1..] == csv.table_of(reader.remaining(), ',')
@@ -210,15 +213,15 @@ fn read_rows(text: Str) -> List<Row> {
   rows
 }
 
-// Returns each column's name, as it would be spelled in `columns`.
-fn read_header(cells: [Text]) -> List<Text> {
+// Returns each column's name, as it would be spelled in `needed`.
+pub fn read_header(cells: [Text], needed: [Str]) -> List<Text> {
   claim if succeeds {
     result.size == cells.size
       and every at, text in cells { result[at] == text.trim().lower_ascii() }
   }
 
   names = cells.map(text => text.trim().lower_ascii())
-  for column in columns {
+  for column in needed {
     times = names.count(name => name == column)
     if times == 0 { fail Problem.no_column(column) }
     if times > 1 { fail Problem.repeated_column(column) }
@@ -228,7 +231,7 @@ fn read_header(cells: [Text]) -> List<Text> {
 }
 
 // A spreadsheet writes an empty row as a line of commas.
-fn is_empty_row(reader: csv.Reader) -> Bool { reader.row.all(text => text.is_blank()) }
+pub fn is_empty_row(reader: csv.Reader) -> Bool { reader.row.all(text => text.is_blank()) }
 
 spec fn is_as_written(cells: [Text], written: [List<u8>]) -> Bool {
   cells.size == written.size and every at, text in cells { text.bytes == written[at] }
@@ -290,7 +293,7 @@ spec fn is_read_from(reading: Reading?, text: Str) -> Bool {
 }
 
 // A row's cells, and the names of their columns.
-data Record { names: [Text], cells: [Text] }
+pub data Record { names: [Text], cells: [Text] }
 
 // `firsts` has the first hole that each column named, if it has named one yet.
 fn check_hole(edit firsts: List<HoleName?>, record: Record, line: Size) {
@@ -336,7 +339,7 @@ fn read_sample(record: Record) -> Sample {
   Sample { top, bottom, recovered, hardness, fractures, copper }
 }
 
-fn read_length(record: Record, column: Str) -> Cm {
+pub fn read_length(record: Record, column: Str) -> Cm {
   length = Meters.read(cell(record, column)) else fail Problem.bad_length(column)
   Cm.of(length.units) else fail Problem.bad_length(column)
 }
