@@ -31,6 +31,11 @@ pub type App {
 
 pub fn App.new(take start: Review) -> App { App { review: start } }
 
+pub fn App.resumed(take start: Review) -> App {
+  zones = start.zoning.zones().size.with_noun("zone", "zones")
+  App { review: start, notice: "Resumed with {zones}." }
+}
+
 // The boundary that's charted. It's none while the log is shown.
 pub fn App.shown_boundary(self) -> Proposal? {
   if @wants_log { none } else { @boundary() }

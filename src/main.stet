@@ -9,6 +9,7 @@ import terminal
 import extra/term_ui as ui
 import ./app { App }
 import ./core { Core }
+import ./log_file
 import ./report
 import ./review { Review }
 import ./sample { Meters, meters }
@@ -22,12 +23,16 @@ data Options {
   file: cli.File,
   min_thickness: Thickness = 2.00,  // the thinnest that a zone may be
   out: cli.File?,                   // also save the finished log as CSV, in a new file
+  resume: cli.File?,                // begin with the boundaries of a log that --out saved
 }
 
 type Thickness = Meters where it.units > 0, "must be at least 0.01"
 
 Options is cli.Cli {
-  file as "FILE", min_thickness as "-m --min-thickness METERS", out as "-o --out LOG"
+  file as "FILE",
+  min_thickness as "-m --min-thickness METERS",
+  out as "-o --out LOG",
+  resume as "--resume LOG"
 }
 
 // How long the program has to finish after a signal such as SIGTERM.
@@ -38,6 +43,17 @@ type Failure { message: LogLine }
 // No file is ever replaced or removed.
 claim never uses files except [files.read, io.save_new, check_can_save]
 
+fn read_csv(path: Path) -> Text {
+  contents = io.read(path) catch e { fail Failure { message: "{e}" } }
+  if contents is [0xff, 0xfe, ..] | [0xfe, 0xff, ..] {
+    fail Failure { message: "the file is UTF-16, so save it as CSV in UTF-8" }
+  }
+
+  // A note or a hole's name may be in any encoding. Each byte that isn't UTF-8 gets a character of
+  // its own, so that two names stay different. A number with such a byte is still refused.
+  system.decode_file_name(contents)
+}
+
 fn load(options: Options) -> Zoning {
   claim if succeeds {
     result.min_thickness == options.min_thickness.units
@@ -47,22 +63,25 @@ fn load(options: Options) -> Zoning {
       }
   }
 
-  contents = io.read(options.file.path()) catch e { fail Failure { message: "{e}" } }
-  if contents is [0xff, 0xfe, ..] | [0xfe, 0xff, ..] {
-    fail Failure { message: "the file is UTF-16, so save it as CSV in UTF-8" }
-  }
-
-  // A note or a hole's name may be in any encoding. Each byte that isn't UTF-8 gets a character of
-  // its own, so that two names stay different. A number with such a byte is still refused.
-  samples = sample_file.parse(system.decode_file_name(contents)) catch e {
-    fail Failure { message: "{e}" }
-  }
+  text = read_csv(options.file.path())
+  samples = sample_file.parse(text) catch e { fail Failure { message: "{e}" } }
 
   Zoning.new(Core.new(samples), options.min_thickness.units) catch short {
     fail Failure {
       message: "the hole is {meters(short.length)} m long, which is less than --min-thickness",
     }
   }
+}
+
+fn load_log(log: Path, fresh: Zoning) -> Zoning {
+  text = read_csv(log) catch e { fail Failure { message: "--resume: {e.message}" } }
+  log_file.resume(text, fresh) catch e { fail Failure { message: "--resume: {e}" } }
+}
+
+fn begin(options: Options) -> App {
+  fresh = load(options)
+  log = options.resume else return App.new(Review.new(fresh))
+  App.resumed(Review.new(load_log(log.path(), fresh)))
 }
 
 fn run_on_screen(edit state: App) -> ui.Ending {
@@ -129,7 +148,7 @@ fn run(options: Options) -> ui.Ending {
     every report.as_table(printed) returned _ { saved == printed }
   }
 
-  var state = App.new(Review.new(load(options)))
+  var state = begin(options)
   if options.out is some(out) { check_can_save(out.path()) }
   ending = run_on_screen(edit state)
 

@@ -26,6 +26,7 @@ const second_zone =
   "   2    2.00  6.00      4.00         4.00  100.0      50.0          -       -\n"
 
 const twelve = header + hardness_rows([10, 10, 10, 10, 10, 10, 50, 50, 50, 50, 50, 50])
+const steps = header + hardness_rows([10, 10, 10, 10, 50, 50, 50, 50, 30, 30, 30, 30])
 
 fn has_logged(text: Str) -> Bool { Log.lines.any(line => line.contains(text)) }
 
@@ -593,4 +594,125 @@ test "Esc isn't lost when the next key arrives with it" {
   run_as_written()
   Stdin.after(1s, "g3\r\x1baq")
   expect main() == 0 and Stdout.out.contains(second_zone)
+}
+
+// Runs a whole review, which the last of the keys must finish. Returns the screen that it opened
+// on, and the one after each of the other groups of keys.
+fn review_with(samples: Str, options: Str, keys: [Str]) -> List<Text> {
+  run_as_written()
+  Fs.files["core.csv"] = copy samples.bytes
+  Env.arguments = "core.csv {options}".words().map(word => copy word)
+  for at, group in keys { Stdin.after(2s * (at + 1), group) }
+  (code, screens) = tasks.all(
+    () => main(),
+    () => List.filled_by(keys.size, at => screen_in(if at == 0 { 1s } else { 2s })),
+  )
+  expect code == 0
+  screens
+}
+
+// Each zone's depths and hardness, from the log on the screen.
+fn zones_in(screen: Str) -> Text {
+  screen.lines()
+    .map(line => line.words().list())
+    .filter(cells => cells.size == 9 and cells[0].to_int() is not none)
+    .map(cells => "{cells[1]}–{cells[2]} ({cells[6]})")
+    .join(", ")
+}
+
+test "a resumed log has nothing to undo, and is saved again as it was, but not over itself" {
+  _ = review_with(steps, "--out first.csv", ["aaq"])
+  first = copy Fs.files["first.csv"]
+  screens = review_with(steps, "--resume first.csv --out second.csv", ["u", "q"])
+  expect screens[0].contains("Finished log") and screens[0].contains("\nResumed with 3 zones.\n")
+  expect screens[1].contains("There's nothing to undo.") and Fs.files["second.csv"] == first
+
+  Env.arguments = ["core.csv", "--resume", "first.csv", "--out", "first.csv"]
+  expect main() == 1 and has_logged("already exists") and Fs.files["first.csv"] == first
+}
+
+test "resumed boundaries get today's averages and proposals, and can be moved and taken out" {
+  _ = review_with(steps, "--out first.csv", ["aaq"])
+  screens =
+    review_with(twelve, "--resume first.csv", ["l", "g4\rm\x1b[B\x1b[Banxl", "uul", "u", "q"])
+  expect screens[0].contains("Boundary at 6.00 m? Strength 33.3%")
+  three = "0.00–4.00 (10.0), 4.00–8.00 (30.0), 8.00–12.00 (50.0)"
+  expect screens[1..].map(screen => zones_in(screen))
+    == [three, "0.00–6.00 (10.0), 6.00–12.00 (50.0)", three, three]
+}
+
+test "in a deepened hole the last zone grows, and is searched again" {
+  degree_sign: [u8; 1] = [0xb0]
+  Fs.files["log.csv"] = each(
+    concat(["from_m,to_m\n0,4\n4,8\n"]),
+    concat(["from_m,to_m\n2,4\n4,8\n"]),
+    concat(["note,TO_M,From_M\noxide,4.0,0\n\n\"hard, grey\",8,4.00\n"]),
+    concat(["from_m,to_m,note\n0,4,vein at 45", degree_sign, "\n4,8,\n"]),
+  )
+  screens = review_with(steps, "--resume log.csv", ["l", "q"])
+  expect screens[0].contains("Resumed with 2 zones.")
+  expect screens[0].contains("Boundary at 8.00 m? Strength 25.0%")
+  expect zones_in(screens[1]) == "0.00–4.00 (10.0), 4.00–12.00 (40.0)"
+}
+
+test "a depth that was refused is proposed again after resuming" {
+  _ = review_with(twelve, "--out refused.csv", ["rq"])
+  opening = review_with(twelve, "--resume refused.csv", ["qq"])[0]
+  expect opening.contains("Resumed with 1 zone.")
+  expect opening.contains("Boundary at 6.00 m? Strength 100.0%")
+}
+
+test "a gap between rows can be a resumed zone" {
+  Fs.files["log.csv"] = concat(["from_m,to_m\n100,104\n104,108\n108,112\n"])
+  samples = header + "100,103,3,10,,\n103,104,1,10,,\n108,112,4,50,,\n"
+  _ = review_with(samples, "--resume log.csv", ["q"])
+  expect printed_zones().size == 3 and printed_zones()[1] == "2 104.00 108.00 4.00 0.00 0.0 - - -"
+}
+
+test "a log that can't be used is refused before the review, but after any mistake in the samples" {
+  run_as_written()
+  utf16: List<u8> = [0xff, 0xfe, 'f', 0]
+  (log, message) = each(
+    (some(concat(["from_m\n0\n"])), "line 1: there's no column called to_m"),
+    (some(concat(["from_m,to_m\n"])), "there are no zones below the header"),
+    (some(concat(["from_m,to_m\n0,6\n6,15\n"])), "line 3: no sample begins or ends at 15.00 m"),
+    (some(utf16), "the file is UTF-16, so save it as CSV in UTF-8"),
+    (none, `"log.csv": no such file or folder`),
+  )
+  if log is some(contents) { Fs.files["log.csv"] = contents }
+  Fs.files["core.csv"] = copy twelve.bytes
+  Env.arguments = ["core.csv", "--resume", "log.csv", "--out", "new.csv"]
+  Stdin.after(1s, "qq")
+  expect main() == 1 and Log.lines == ["rocklog: --resume: {message}"]
+
+  Fs.files["core.csv"] = twelve.replace("\n1,2,1,10", "\n1,2,1,x").into_bytes()
+  expect main() == 1 and Log.lines[1].starts_with("rocklog: line 3: ")
+  expect Stdout.out.is_empty() and not Fs.files.has("new.csv")
+}
+
+test "a log that was made with a smaller minimum needs that minimum again" {
+  _ = review_with(twelve, "-m 1 --out log.csv", ["g1\raqq"])
+  Env.arguments = ["core.csv", "--resume", "log.csv"]
+  expect main() == 1 and has_logged("rocklog: --resume: line 2: this zone would be 1.00 m thick")
+  expect review_with(twelve, "-m 1 --resume log.csv", ["qq"])[0].contains("Resumed with 2 zones.")
+}
+
+type Depths = List<u16> where it.size <= 4
+
+test "any log is saved again byte for byte, if she makes no change or undoes them all" (
+  drilling: Drilling,
+  min_thickness: model.Length,
+  keys: Keys,
+  placed: Depths,
+  later_keys: Keys,
+) {
+  hole = Model.new(drilling)
+  (top, bottom) = hole.zones([])[0]
+  minimum = "-m {meters(min(min_thickness, bottom - top))}"
+  made = keys.map(key => key.bytes).join("")
+    + placed.map(depth => "g{meters(top + Int(depth) % (bottom - top))}\ra").join("")
+  undone = later_keys.map(key => key.bytes).join("") + "u".repeat(later_keys.size)
+  _ = review_with(hole.file, "{minimum} --out first.csv", ["{made}qq"])
+  _ = review_with(hole.file, "{minimum} --resume first.csv --out second.csv", ["{undone}qq"])
+  expect Fs.files["second.csv"] == Fs.files["first.csv"]
 }
