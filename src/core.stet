@@ -119,6 +119,12 @@ pub fn Core.depth(self, edge: Size) -> Cm {
 
 // It's none unless a sample begins or ends at exactly this depth.
 pub fn Core.edge_at(self, depth: Cm) -> Size? {
+  claim if result is some(found) {
+    found <= @samples.size and @depth(found) == depth
+  } else {
+    every one in @samples { one.top != depth and one.bottom != depth }
+  }
+
   edge = @samples.partition_point(one => one.top < depth)
   if @depth(edge) == depth { edge } else { none }
 }

@@ -79,6 +79,25 @@ fn load_log(log: Path, fresh: Zoning) -> Zoning {
 }
 
 fn begin(options: Options) -> App {
+  claim if succeeds {
+    any load(_) returned loaded {
+      result.review.zoning.hole == loaded.hole
+        and result.review.zoning.min_thickness == loaded.min_thickness
+    }
+  }
+
+  // She begins with the boundaries of the log that she named, or with none.
+  claim if succeeds {
+    if options.resume is some(named) {
+      any io.read(path, _) returned bytes {
+        path == named.path()
+          and log_file.is_resumed_from(result.review.zoning, system.decode_file_name(bytes))
+      }
+    } else {
+      result.review.zoning.decisions.is_empty()
+    }
+  }
+
   fresh = load(options)
   log = options.resume else return App.new(Review.new(fresh))
   App.resumed(Review.new(load_log(log.path(), fresh)))
@@ -124,6 +143,10 @@ fn check_can_save(out: Path) {
 }
 
 fn run(options: Options) -> ui.Ending {
+  claim before run_on_screen(opening) {
+    any begin(_) returned begun { identical(opening, begun) }
+  }
+
   // The log is printed after every review, and one that's finished is saved if she asked for that.
   claim before report.as_table(_) { run_on_screen returned _ }
   claim after run_on_screen(_) returned _ { Console.print called }

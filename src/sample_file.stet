@@ -233,11 +233,11 @@ pub fn read_header(cells: [Text], needed: [Str]) -> List<Text> {
 // A spreadsheet writes an empty row as a line of commas.
 pub fn is_empty_row(reader: csv.Reader) -> Bool { reader.row.all(text => text.is_blank()) }
 
-spec fn is_as_written(cells: [Text], written: [List<u8>]) -> Bool {
+pub spec fn is_as_written(cells: [Text], written: [List<u8>]) -> Bool {
   cells.size == written.size and every at, text in cells { text.bytes == written[at] }
 }
 
-spec fn is_blank_record(record: [List<u8>]) -> Bool {
+pub spec fn is_blank_record(record: [List<u8>]) -> Bool {
   every bytes in record { is_blank_cell(bytes) }
 }
 
@@ -279,7 +279,7 @@ spec fn has_name(record: [List<u8>], at: Int) -> Bool {
   0 <= at < record.size and not is_blank_cell(record[at])
 }
 
-spec fn folded(bytes: [u8]) -> [u8] { bytes.trim().lower_ascii() }
+pub spec fn folded(bytes: [u8]) -> [u8] { bytes.trim().lower_ascii() }
 
 // Only a blank is a missing reading, and only a number is a reading. One of up to six places is
 // kept exactly.

@@ -35,7 +35,10 @@ pub type Zoning {
   }
 
 spec fn verdict_after(resumed: [Size], changes: [Change], edge: Int) -> Verdict? {
-  latest = changes.last() else return if resumed.has(edge) { :accepted } else { none }
+  latest = changes.last() else {
+    return if any kept in resumed { kept == edge } { :accepted } else { none }
+  }
+
   if edge == latest.edge { return latest.now }
   if latest.moved_from == edge { return none }
   verdict_after(resumed, changes[..changes.size - 1], edge)
@@ -169,10 +172,60 @@ pub fn Zoning.resumed_with(self, zones: [Span]) -> Zoning {
     zone.end <= @hole.samples.size and @distance(zone.start, zone.end) >= @min_thickness
   }
 
+  claim result.hole == @hole and result.min_thickness == @min_thickness
+  claim result.changes.is_empty() and result.resumed.size == zones.size - 1
+  claim every at, edge in result.resumed { edge == zones[at].end }
+
   resumed = zones[1..].map(zone => zone.start)
+  prove every edge in resumed {
+    any zone in zones { zone.start == edge }
+  }
+
+  prove every edge in resumed {
+    any zone in zones { zone.end == edge }
+  }
+
+  proof boundaries_are_apart(zones, @hole.samples, @min_thickness)
+  prove leaves_allowed_zones(resumed, [], @hole.samples, @min_thickness)
   var decisions = Map<Size, Verdict>()
-  for edge in resumed { decisions[edge] = :accepted }
+  for at, edge in resumed {
+    invariant every other: Size {
+      decisions.get(other) == verdict_after(resumed[..at], [], other)
+    }
+
+    decisions[edge] = :accepted
+  }
+
   Zoning { hole: @hole, min_thickness: @min_thickness, resumed, decisions }
+}
+
+// If each zone is thick enough, so is any run of them.
+proof fn boundaries_are_apart(zones: [Span], samples: [Sample], min_thickness: Int) {
+  require sample.is_unbroken(samples) and covers(zones, samples.size)
+  require every zone in zones {
+    zone.end <= samples.size
+      and samples[zone.end - 1].bottom - samples[zone.start].top >= min_thickness
+  }
+
+  claim every upper in zones {
+    every lower in zones {
+      if upper.start < lower.end {
+        samples[lower.end - 1].bottom - samples[upper.start].top >= min_thickness
+      }
+    }
+  }
+
+  prove every later in 0..zones.size {
+    every earlier in 0..later { zones[earlier].end <= zones[later].start }
+  }
+
+  prove every later in 0..zones.size {
+    every earlier in 0..=later {
+      samples[zones[earlier].end - 1].bottom <= samples[zones[later].end - 1].bottom
+    }
+  } by {
+    sample.goes_down(samples, zones[earlier].end - 1, zones[later].end - 1)
+  }
 }
 
 // This replaces any refusal at the edge.
