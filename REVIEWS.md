@@ -44,3 +44,41 @@ All of it ran on the built program, on a pseudo-terminal.
 - Keys in one burst, keys after `q`, pasted text, Esc with another key, Ctrl-Z and `fg`, four signals, and a terminal that stalls or drops.
 - The keys of all five pages at every width from 60 to 130, and windows from 1 by 1 to 500 by 200.
 - 200,000 samples, resumed as 1,000 zones and as 200,000. Opening, and each key that was tried, took under a second.
+
+## 2027-01-08, at dc8cd18
+
+No new bug, and nothing panicked. The code is the same as in the review above, so its two bugs and six questions still stand. This review looked where that one didn't.
+
+Unless it's given, the samples' header is the same as above. "Twelve" is twelve fully recovered 1 m samples from 0 m, six of hardness 10 and then six of 50, with no other readings.
+
+### For the owner to decide
+
+Each of these was seen. They follow the rules as written, but could hurt a user. The worst is first.
+
+- **Should ditto marks in a note be able to hide a row?** In a file typed by hand, two bare `"` are valid CSV for one note of several lines, so the second one's row is part of that note:
+
+      from_m,to_m,recovered_m,hardness,fractures,copper,note
+      0,2,2,10,,,granite
+      2,4,2,10,,,"
+      4,6,2,90,,,"
+      6,8,2,10,,,shale
+
+  With no warning, 4–6 m becomes lost core, and the log has 75.0% recovered and hardness 10.0. The four rows would give 100.0% and 30.0. In the same way, Twelve with the log `from_m,to_m,note` / `0,4,oxide` / `4,8,"` / `8,12,"` resumes with two zones, and no boundary at 8.00 m.
+- **Should the log say how much of a zone was assayed?** `0,1,1,10,,5` and `1,100,99,10,,` give a 100 m zone with 100.0% recovered and copper 5.000. Nothing in the printed or saved log shows that the grade comes from 1 m. That's likely while assays are still arriving.
+- **Should two assays count as much as a whole hole of hardness?** Take twelve 1 m samples whose hardness alternates 10 and 11 down to 6 m, and then 50 and 51. The first proposal is 6.00 m, at 99.9%. Add copper 0.010 at 2–3 m and 0.011 at 3–4 m, and it's 3.00 m, at 66.9%.
+- **Should keys typed before the review appears count?** Run `sleep 1; rocklog twelve.csv`, and type `cat` and Enter during the wait. The review opens with 6.00 m accepted, before she could have seen it. It does say `Accepted 6.00 m.`, and `u` is offered.
+- **Should piped samples work, or be refused more clearly?** `cat twelve.csv | rocklog /dev/stdin` exits with 1, and says `can't use the terminal: the path or the operation is invalid`. `rocklog <(cat twelve.csv)` works.
+
+### What was tried
+
+All but the last ran on the built program, on a pseudo-terminal.
+
+- What's drawn: 200 random holes, each with 120 random keys and resizes, for about 18,000 screens. The strip of readings, the `▲`, the chart's numbers in both zooms and the on-screen log's numbers all matched a separate exact model, or ended in an ellipsis.
+- Scrolling to each row of a log of 60 zones, at three sizes. Shrinking the window, pressing keys and enlarging it left the screen as it was, with the depth question open too.
+- 21 odd keys and terminal replies, many with `a`, `r`, `q` or `u` inside them. None made a decision.
+- Ctrl-Z, followed by `bg`, by each of three signals, or by a resize and `fg`.
+- Empty, repeated and misspelled options, 15 values of `--min-thickness`, redirected input and output, and a file name that isn't UTF-8.
+- A save whose folder was renamed during the review, and one over the limit on file size. Each printed the log, exited with 1 and left no file behind.
+- Semicolons, tabs, bare CRs, inch marks, a repeated header or row, control characters in a hole's name, and a saved log given as the samples.
+- A held key on 200,000 samples. With up to 1,000 zones, 100 presses took under 3 s. With 200,000 zones, 100 presses of Down on the log took 14 s.
+- Exact ties, several million with repeats, in a copy of the strength's floating-point arithmetic. Rounding never put the deeper boundary first.
