@@ -716,3 +716,24 @@ test "any log is saved again byte for byte, if she makes no change or undoes the
   _ = review_with(hole.file, "{minimum} --resume first.csv --out second.csv", ["{undone}qq"])
   expect Fs.files["second.csv"] == Fs.files["first.csv"]
 }
+
+const noted_header = header.trim() + ",note\n"
+const hidden_row = "a quoted cell runs over several lines, and may hide a row"
+
+test "ditto marks can't hide a sample" {
+  file = each(
+    noted_header + "0,2,2,10,,,granite\n2,4,2,10,,,\"\n4,6,2,90,,,\"\n6,8,2,10,,,shale\n",
+    noted_header + "0,2,2,10,,,granite\n2,4,2,10,,,\"\n4,6,2,90,,,shale\n6,8,2,10,,,\"\n",
+    "note,{header}granite,0,2,2,10,,\n\",2,4,2,10,,\n\",4,6,2,90,,\nshale,6,8,2,10,,\n",
+  )
+  check_refused(file.into_bytes(), "line 3: {hidden_row}")
+}
+
+test "ditto marks can't hide a resumed boundary" {
+  run_as_written()
+  Fs.files["core.csv"] = copy twelve.bytes
+  Fs.files["log.csv"] = concat(["from_m,to_m,note\n0,4,oxide\n4,8,\"\n8,12,\"\n"])
+  Env.arguments = ["core.csv", "--resume", "log.csv"]
+  Stdin.after(1s, "qq")
+  expect main() == 1 and Log.lines == ["rocklog: --resume: line 3: {hidden_row}"]
+}
