@@ -108,3 +108,52 @@ test "a log's boundaries all come back exactly, or it's refused at its first fau
     expect outcome(log, fresh) == zones.join(" ")
   }
 }
+
+// What she might type in a column of notes.
+table Note | text: Str {
+  blank    | ""
+  ditto    | `"`
+  word     | "shale"
+  commas   | `"a,b,c,d,e,f,g,h,i"`
+  lines    | "\"hard,\ngrey\""
+  unclosed | `"soft`
+  inches   | `vein of 2"`
+}
+
+// Each row has two columns of notes.
+type Notes = List<[Note; 2]> where 1 <= it.size <= 4
+
+test "whatever her notes are, every row that she typed is read, or the file is refused" (
+  notes: Notes,
+  positions: [u8; 2],
+) {
+  ending = each("\n", "\r\n")
+  var file = ""
+  headings: Notes = [[:word, :word]]
+  for at, pair in headings + notes {
+    row: Text = if at == 0 { helpers.header.trim() } else { "{2 * at - 2},{2 * at},2,10,," }
+    var cells = row.split(',').map(cell => copy cell)
+    for column, note in pair {
+      cells.insert(positions[column] % (cells.size + 1), note.text)
+    }
+
+    file.add(cells.join(",") + ending)
+  }
+
+  // The same file serves as samples and as a log. Only a stray quote may get it refused.
+  has_stray_quote = notes.any(pair => pair.any(note => note is :ditto | :unclosed | :inches))
+  fresh = Zoning.new(core_from(twelve), 200)
+  is_log = each(false, true)
+  rows_read = {
+    if is_log {
+      resume(file, fresh).zones().size
+    } else {
+      sample_file.parse(file).count(one => one.recovered > 0)
+    }
+  } catch _ {
+    expect has_stray_quote
+    return
+  }
+
+  expect rows_read == notes.size
+}
