@@ -3,6 +3,7 @@
 ## Open questions about the spec
 - Should a resumed log keep zones that are thinner than today's minimum? A log doesn't say what minimum it was made with. Rule 2 forbids such a zone and rule 10 forbids dropping a boundary, so the log is refused. To resume it, give the smaller `--min-thickness` again.
 - Should a log be checked against the hole's name? Only its `from_m` and `to_m` are used, and `--out` saves no name. So rule 7 is taken to be about the samples, and another hole's log is resumed if its depths fit.
+- Should a cell of several lines with fewer commas be refused too? Rule 12 would need that, but such notes have to work, so they're read. Two stray quotes can therefore still hide a row that's short of cells, or one in a file whose header is itself lengthened by a stray quote.
 
 ## Rules that must always hold
 1. My zones cover the hole exactly, in whole centimeters, with no gap and no overlap.
@@ -16,6 +17,7 @@
 9. A change touches only the depths that I chose, and `u` brings back exactly the decisions and proposals from before it, however many changes I take back.
 10. Every boundary in a log that I resume comes back at exactly its depth, with no others, or the review doesn't begin. Those count as boundaries that I accepted, but resuming isn't a change, so `u` never takes it back.
 11. If I resume with the same samples and finish without a change, I save the same log again.
+12. No row of my samples or my log is ever left out without my being told.
 
 ## Other rules
 - The hole runs from the top of its shallowest row to the bottom of its deepest, so it needn't begin at 0. Core that was lost at either end needs a row with nothing recovered.
@@ -41,6 +43,7 @@
 - Rows and columns may be in any order, column names in any case, and other columns are ignored, even if they share a name or aren't UTF-8. A blank row is skipped. A reading is rounded to six places.
 - Each hole column is checked by itself, even if two have the same heading. Names are compared byte for byte, apart from ASCII whitespace around them and the case of A to Z. The first row whose name differs from its column's first is the one reported, ahead of any overlap or any mistake in its numbers.
 - A file is refused, with the line first, for broken CSV, a needed column that's missing or repeated, a row with too few or too many cells, overlapping rows, a part of a centimeter, more recovered than drilled, a reading where nothing was recovered, or a reading that's negative or not a number, such as a lab's -99 or <0.01.
+- A cell that may hide a row is reported at the line where its row begins, ahead of that row's other mistakes, except broken CSV. A heading counts as a cell, and a lone CR as a line break.
 - A file that begins with either UTF-16 byte order mark is refused for its encoding.
 - A hole that's shorter than the minimum thickness is refused, and so is an `--out` file that already exists or can't be made. Both are refused before the review begins.
 - A resumed log's CSV, encoding, headings, blank rows and depths are read as the samples' are, but its rows have to be in order.

@@ -224,7 +224,7 @@ fn read_row(record: Record, line: Size) -> Row {
       and gives(record.names, record.cells, "to_m", result.bottom)
   }
 
-  if record.cells.size != record.names.size { fail Problem.wrong_cell_count }
+  sample_file.check_cells(record.cells, record.names.size)
   top = sample_file.read_length(record, "from_m")
   bottom = sample_file.read_length(record, "to_m")
   if bottom <= top { fail Problem.upside_down }

@@ -158,6 +158,10 @@ fn csv_line(cells: [List<u8>]) -> List<u8> {
   concat([cells.map(cell => concat([`"`, cell.replace(`"`, `""`), `"`])).join(","), "\n"])
 }
 
+fn could_hide_row(cell: [u8], columns: Int) -> Bool {
+  cell.any(byte => byte is '\n' | '\r') and cell.split(',').count() >= columns
+}
+
 test "no other columns change what's read" (extras: List<Extra>) {
   run_as_written()
   var names = header.trim().split(',').map(name => copy name.bytes)
@@ -168,7 +172,14 @@ test "no other columns change what's read" (extras: List<Extra>) {
     cells.insert(at, extra.cell)
   }
 
-  Fs.files["core.csv"] = csv_line(names) + csv_line(cells)
+  file = csv_line(names) + csv_line(cells)
+  for (row, line) in [(names, 1), (cells, csv_line(names).split('\n').count())] {
+    if row.any(cell => could_hide_row(cell, names.size)) {
+      return check_refused(file, "line {line}: {hidden_row}")
+    }
+  }
+
+  Fs.files["core.csv"] = file
   expect load(cli.read<Options>("rocklog")).hole.samples == [
     sample.Sample {
       top: 100,
@@ -253,8 +264,10 @@ test "a byte order mark makes any file UTF-16, but only at its start" (rest: Lis
   mark: [u8; 2] = each([0xff, 0xfe], [0xfe, 0xff])
   note = concat([mark, rest])
   check_refused(note, "the file is UTF-16, so save it as CSV in UTF-8")
-  Fs.files["core.csv"] =
-    concat([header.trim(), ",", csv_line([note]), "0,2,2,,,,", csv_line([note])])
+  file = concat([header.trim(), ",", csv_line([note]), "0,2,2,,,,", csv_line([note])])
+  Log.lines.clear()
+  if could_hide_row(note, 7) { return check_refused(file, "line 1: {hidden_row}") }
+  Fs.files["core.csv"] = file
   expect load(cli.read<Options>("rocklog")) succeeds
 }
 

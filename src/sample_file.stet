@@ -16,6 +16,7 @@ pub type Problem =
   | no_column(Text)
   | repeated_column(Text)
   | no_samples
+  | hidden_row
   | wrong_cell_count
   | bad_length(column: Text)
   | bad_reading(Measure)
@@ -34,6 +35,7 @@ pub Invalid is Shown {
       :no_column(name) => "there's no column called {name}"
       :repeated_column(name) => "more than one column is called {name}"
       :no_samples => "there are no samples below the header"
+      :hidden_row => "a quoted cell runs over several lines, and may hide a row"
       :wrong_cell_count => "this row doesn't have as many cells as the header"
       :bad_length(column) => "{column} must be meters in whole centimeters, 0 or more, as in 12.35"
       :bad_reading(measure) =>
@@ -199,7 +201,7 @@ fn read_rows(text: Str) -> List<Row> {
     spec done += 1
     if is_empty_row(reader) { continue }
     found = {
-      if reader.row.size != names.size { fail Problem.wrong_cell_count }
+      check_cells(reader.row, names.size)
       record = Record { names, cells: reader.row }
       check_hole(edit holes, record, reader.line)
       read_sample(record)
@@ -220,6 +222,7 @@ pub fn read_header(cells: [Text], needed: [Str]) -> List<Text> {
       and every at, text in cells { result[at] == text.trim().lower_ascii() }
   }
 
+  check_cells(cells, cells.size)
   names = cells.map(text => text.trim().lower_ascii())
   for column in needed {
     times = names.count(name => name == column)
@@ -228,6 +231,17 @@ pub fn read_header(cells: [Text], needed: [Str]) -> List<Text> {
   }
 
   names
+}
+
+// Fails unless the cells make exactly one row. Two ditto marks are valid CSV for one long cell,
+// which takes in the end of one row and the start of the next.
+pub fn check_cells(cells: [Text], header_size: Size) {
+  for text in cells {
+    has_line_break = text.has('\n') or text.has('\r')
+    if has_line_break and text.count(",") >= header_size - 1 { fail Problem.hidden_row }
+  }
+
+  if cells.size != header_size { fail Problem.wrong_cell_count }
 }
 
 // A spreadsheet writes an empty row as a line of commas.

@@ -124,3 +124,26 @@ test message_for {
   header + "0,1,0,,,0"          => "line 2: no core was recovered, so the readings must be blank"
   header + "1,3,0,,,\n0,2,0,,," => "line 2: this sample overlaps the one on line 3"
 }
+
+const noted_header = header.trim() + ",note\n"
+
+test "a note may have a line break, or the commas of a row, but not both" {
+  line_break = each("\n", "\r\n", "\r")
+  start = noted_header + "0,2,2,10,,,\"a,b,c,d,e,f,g\"\n2,4,2,30,,,\"a,b,c{line_break}"
+  expect parse(start + `d,e,f,g"`) == parse(header + "0,2,2,10,,\n2,4,2,30,,")
+  expect parse(start + `d,e,f,g,h"`) fails Invalid { line: 3, problem: :hidden_row }
+}
+
+test "a cell that may hide a row is reported ahead of its row's other mistakes, except broken CSV" {
+  start = "hole,{noted_header}A,0,2,2,10,,,\n"
+  cells = each("B,2,4,2,10,,", "A,2,4,2,x,,", "A,1,4,2,10,,", "A,2,4", ",,,,,,")
+  text = "{start}{cells},\"\nA,4,6,2,90,,,\""
+  expect parse(text) fails Invalid { line: 3, problem: :hidden_row }
+  expect parse(text + "x") fails Invalid { problem: :broken_csv(:text_after_quote), .. }
+}
+
+test "a heading can't hide a row either" {
+  headings = each(header.trim(), "from_m,to_m,a,b,c,d")
+  text = "{headings},\"\n0,2,2,10,,,\"\n2,4,2,10,,,\n"
+  expect parse(text) fails Invalid { line: 1, problem: :hidden_row }
+}
