@@ -750,3 +750,12 @@ test "ditto marks can't hide a resumed boundary" {
   Stdin.after(1s, "qq")
   expect main() == 1 and Log.lines == ["rocklog: --resume: line 3: {hidden_row}"]
 }
+
+test "blank rows above a header are skipped, in the samples and in a log" {
+  blanks = each(",,,,,\n", " \n", ",,,,,\n \n")
+  _ = review_with("{blanks}{header}0,2,2,1,,\n", "", ["q"])
+  expect printed_zones() == ["1 0.00 2.00 2.00 2.00 100.0 1.0 - -"]
+
+  Fs.files["log.csv"] = concat([blanks, "from_m,to_m\n0,6\n6,12\n"])
+  expect review_with(twelve, "--resume log.csv", ["q"])[0].contains("Resumed with 2 zones.")
+}
