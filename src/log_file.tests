@@ -157,3 +157,34 @@ test "whatever her notes are, every row that she typed is read, or the file is r
 
   expect rows_read == notes.size
 }
+
+table Blank | text: Str {
+  empty     | ""
+  space     | " "
+  commas    | ",,,,,"
+  wide      | ", ,\t,,,,,,"
+  quoted    | "\"\",\" \n\""
+}
+
+fn samples_outcome(file: Str) -> Text {
+  samples = sample_file.parse(file) catch e { return "{e}" }
+  "{samples.map(one => (one.top, one.bottom))}"
+}
+
+test "a blank row anywhere in the samples or a log acts just as empty lines would" (
+  blanks: List<(u8, Blank)>,
+) {
+  first = each(helpers.header.trim(), "from_m")
+  last = each("4,8,4,1,,", "4,x,4,1,,", "3,8,4,1,,", "4,8")
+  var with_blanks: List<Text> = [first, "0,4,4,1,,", last]
+  var with_empty_lines = copy with_blanks
+  for (position, blank) in blanks {
+    at = position % (with_blanks.size + 1)
+    with_blanks.insert(at, blank.text)
+    with_empty_lines.insert(at, "\n".repeat(blank.text.count("\n")))
+  }
+
+  (file, plain) = (with_blanks.join("\n"), with_empty_lines.join("\n"))
+  expect samples_outcome(file) == samples_outcome(plain)
+  expect file_in_twelve(file) == file_in_twelve(plain)
+}
