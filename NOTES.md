@@ -40,7 +40,8 @@
 - At every allowed size, a space at least separates the headings. A number, or a heading of the log, that doesn't fit on the screen ends in an ellipsis. The printed and saved logs are never cut.
 - A list of keys only breaks between one key's words and the next key.
 - A percentage of recovery is rounded down, so 100.0 means that nothing was lost.
-- Rows and columns may be in any order, column names in any case, and other columns are ignored, even if they share a name or aren't UTF-8. A blank row is skipped. A reading is rounded to six places.
+- Rows and columns may be in any order, column names in any case, and other columns are ignored, even if they share a name or aren't UTF-8. A reading is rounded to six places.
+- A blank row is skipped, above the header too, but still counts in a message's line. A file with no samples is reported at its header's line, and one with only blank rows at line 1.
 - Each hole column is checked by itself, even if two have the same heading. Names are compared byte for byte, apart from ASCII whitespace around them and the case of A to Z. The first row whose name differs from its column's first is the one reported, ahead of any overlap or any mistake in its numbers.
 - A file is refused, with the line first, for broken CSV, a needed column that's missing or repeated, a row with too few or too many cells, overlapping rows, a part of a centimeter, more recovered than drilled, a reading where nothing was recovered, or a reading that's negative or not a number, such as a lab's -99 or <0.01.
 - A cell that may hide a row is reported at the line where its row begins, ahead of that row's other mistakes, except broken CSV. A heading counts as a cell, and a lone CR as a line break.

@@ -40,7 +40,7 @@ data Row { line: Size, top: Cm, bottom: Cm } where top < bottom
 // There's an accepted boundary at exactly each depth where one row of the log ends and the next
 // begins. There's no other decision, and nothing to undo.
 pub spec fn is_resumed_from(current: Zoning, text: [u8]) -> Bool {
-  records = records_of(text)
+  records = sample_file.records_of(text)
   header = records.first() else return false
   listed = without_blanks(records[1..])
   current.changes.is_empty()
@@ -53,10 +53,6 @@ pub spec fn is_resumed_from(current: Zoning, text: [u8]) -> Bool {
         and depth_in(header, listed[at], "to_m") == below.top
         and depth_in(header, listed[at + 1], "from_m") == below.top
     }
-}
-
-spec fn records_of(text: [u8]) -> [List<List<u8>>] {
-  csv.table_of(csv.without_bom(text, true), ',')
 }
 
 spec fn without_blanks(records: [List<List<u8>>]) -> [List<List<u8>>] {
@@ -159,13 +155,16 @@ spec fn are_read_from(rows: [Row], header: [List<u8>], listed: [List<List<u8>>])
 // If this fails, `rows` has all those above the mistake.
 fn read_rows(text: Str, edit rows: List<Row>) fails Invalid {
   proved require rows.is_empty()
-  spec records = records_of(text)
+  spec records = sample_file.records_of(text)
   claim if succeeds {
     records.size > 0 and are_read_from(rows, records[0], without_blanks(records[1..]))
   }
 
   var reader = csv.reader(text, ',')
-  if not next_record(edit reader) { fail Invalid { line: 1, problem: :no_column(columns[0]) } }
+  if not sample_file.find_header(edit reader) {
+    fail Invalid { line: 1, problem: :no_column(columns[0]) }
+  }
+
   names = sample_file.read_header(reader.row, columns) catch problem {
     fail Invalid { line: reader.line, problem }
   }
@@ -174,7 +173,7 @@ fn read_rows(text: Str, edit rows: List<Row>) fails Invalid {
   prove names.size == records[0].size
     and every at, name in names { name.bytes == folded(records[0][at]) }
   spec var done = 1
-  while next_record(edit reader) {
+  while sample_file.next_record(edit reader) {
     invariant reader.separator_byte() == ',' and not reader.is_exact()
     invariant 1 <= done <= records.size and records[done..] == csv.table_of(reader.remaining(), ',')
     invariant are_read_from(rows, records[0], without_blanks(records[1..done]))
@@ -212,10 +211,6 @@ proof fn is_depth_in(
   require names.size == header.size and every at, name in names { name.bytes == folded(header[at]) }
   require is_as_written(cells, record) and gives(names, cells, column, depth)
   claim depth_in(header, record, column) == depth
-}
-
-fn next_record(edit reader: csv.Reader) -> Bool {
-  reader.next() catch e { fail Invalid { line: e.line, problem: :broken_csv(e.kind) } }
 }
 
 fn read_row(record: Record, line: Size) -> Row {

@@ -72,10 +72,7 @@ pub fn parse(text: Str) -> List<Sample> fails Invalid {
   // A file of sound rows is only refused if it has none, or if two of them overlap.
   claim if read_rows(text) returns rows { succeeds == (rows.size > 0 and are_apart(rows)) }
 
-  listed = read_rows(text) catch csv.ParseError(e) {
-    fail Invalid { line: e.line, problem: :broken_csv(e.kind) }
-  }
-
+  listed = read_rows(text)
   fill_gaps(listed.sorted_by(row => row.sample.top))
 }
 
@@ -106,15 +103,15 @@ spec fn are_apart(rows: [Row]) -> Bool {
 }
 
 fn fill_gaps(rows: [Row]) -> List<Sample> {
+  proved require rows.size > 0
   proved require every at in 1..rows.size { rows[at - 1].sample.top <= rows[at].sample.top }
   claim if succeeds {
     result.size > 0 and sample.is_unbroken(result) and is_hole_of(result, rows)
   }
 
-  claim succeeds == (rows.size > 0 and are_apart(rows))
+  claim succeeds == are_apart(rows)
 
-  first = rows.first() else fail Invalid { line: 1, problem: :no_samples }
-  var samples: List<Sample> = [first.sample]
+  var samples: List<Sample> = [rows[0].sample]
   for at in 1..rows.size {
     invariant samples.size > 0 and samples[samples.size - 1] == rows[at - 1].sample
 
@@ -147,9 +144,9 @@ fn fill_gaps(rows: [Row]) -> List<Sample> {
 
 fn read_rows(text: Str) -> List<Row> {
   // It looks at every record below the header, and keeps a sample for each that isn't empty.
-  spec records = csv.table_of(csv.without_bom(text, true), ',')
+  spec records = records_of(text)
   claim if succeeds {
-    result.size == records[1..].count(record => not is_blank_record(record))
+    0 < result.size == records[1..].count(record => not is_blank_record(record))
   }
 
   claim if succeeds {
@@ -176,16 +173,17 @@ fn read_rows(text: Str) -> List<Row> {
 
   // csv.named_reader would refuse a repeated name even among the columns that aren't needed.
   var reader = csv.reader(text, ','), rows = List<Row>()
-  if not reader.next() { fail Invalid { line: 1, problem: :no_column(columns[0]) } }
+  if not find_header(edit reader) { fail Invalid { line: 1, problem: :no_column(columns[0]) } }
+  header_line = reader.line
   names = read_header(reader.row, columns) catch problem {
-    fail Invalid { line: reader.line, problem }
+    fail Invalid { line: header_line, problem }
   }
 
   var holes = List<HoleName?>.filled(names.size, none)
 
   prove records.size > 0 and records[1..] == csv.table_of(reader.remaining(), ',')
   spec var done = 1
-  while reader.next() {
+  while next_record(edit reader) {
     invariant reader.separator_byte() == ',' and not reader.is_exact()
     invariant every unread in csv.table_of(reader.remaining(), ',') { records.has(unread) }
     invariant rows.size
@@ -212,7 +210,43 @@ fn read_rows(text: Str) -> List<Row> {
     rows.push(Row { line: reader.line, sample: found })
   }
 
+  if rows.is_empty() { fail Invalid { line: header_line, problem: :no_samples } }
   rows
+}
+
+// The header, which is the first record that isn't blank, and all those below it.
+pub spec fn records_of(text: [u8]) -> [List<List<u8>>] {
+  from_header(csv.table_of(csv.without_bom(text, true), ','))
+}
+
+pub spec fn from_header(records: [List<List<u8>>]) -> [List<List<u8>>] {
+  if records.size > 0 and is_blank_record(records[0]) { from_header(records[1..]) } else { records }
+}
+
+// Reads as far as the first row that isn't blank. Returns false if there's none.
+pub fn find_header(edit reader: csv.Reader) -> Bool {
+  proved require reader.separator_byte() == ',' and not reader.is_exact()
+  spec records = from_header(csv.table_of((old reader).remaining(), ','))
+  claim if succeeds and result {
+    records.size > 0
+      and is_as_written(reader.row, records[0])
+      and records[1..] == csv.table_of(reader.remaining(), ',')
+      and reader.separator_byte() == ','
+      and not reader.is_exact()
+  }
+
+  while next_record(edit reader) {
+    invariant reader.separator_byte() == ',' and not reader.is_exact()
+    invariant from_header(csv.table_of(reader.remaining(), ',')) == records
+
+    if not is_empty_row(reader) { return true }
+  }
+
+  false
+}
+
+pub fn next_record(edit reader: csv.Reader) -> Bool {
+  reader.next() catch e { fail Invalid { line: e.line, problem: :broken_csv(e.kind) } }
 }
 
 // Returns each column's name, as it would be spelled in `needed`.

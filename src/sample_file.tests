@@ -147,3 +147,13 @@ test "a heading can't hide a row either" {
   text = "{headings},\"\n0,2,2,10,,,\"\n2,4,2,10,,,\n"
   expect parse(text) fails Invalid { line: 1, problem: :hidden_row }
 }
+
+test "a message counts the blank rows above the header" {
+  (rest, start) = each(
+    (header + "0,2,2,x,,", `line 4: "hardness" must be`),
+    (header.replace(",copper", "") + "0,2,2,1,", "line 3: there's no column called copper"),
+    (header, "line 3: there are no samples below the header"),
+    ("", "line 1: there's no column called from_m"),
+  )
+  expect message_for(",,,,,\n \n{rest}").starts_with(start)
+}
