@@ -1,5 +1,5 @@
 // A Session runs the view with no terminal.
-import ./helpers { Pieces, core_from, core_of, hardness_rows }
+import ./helpers { Pieces, core_from, core_of, hardness_rows, plain_lines }
 
 const up = "\x1b[A"
 const down = "\x1b[B"
@@ -171,4 +171,23 @@ test "a log stays where she scrolled it while the window is too small" {
   _ = spend(Spell { window: each(:narrow, :short, :tiny), keys: [:end] }, edit session, edit state)
   expect spend(Spell { window: :usual, keys: [] }, edit session, edit state) == before
   expect state.selected_zone == 17
+}
+
+test "at any width, a row of the chart has all three readings in full, or ends in an ellipsis" {
+  fractures = each(12, 9_000_000_000_000)
+  rows = List.filled_by(12, at => {
+    hardness = if at < 6 { 1_500_000_000_000 } else { 2_200_000_000_000 }
+    "{1000 + at},{1001 + at},1,{hardness},{fractures},1.25\n"
+  })
+
+  var state = App.new(Review.new(Zoning.new(core_from(rows.join("")), 200)))
+  window = (each(60..=130), 16)
+  var session = ui.Session.new(window)
+  session.send_keys(each("", "z", "g1004\r", "g1004\rz"))
+  lines = plain_lines(render(edit session, edit state, window))
+  charted = lines[1..].filter(line => line.contains("–"))
+  expect charted.size >= 4
+  for line in charted {
+    expect line.ends_with(" {fractures}.0 1.250") or line.ends_with("…")
+  }
 }
