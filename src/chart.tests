@@ -1,4 +1,4 @@
-import ./helpers { core_from }
+import ./helpers { core_from, plain_lines }
 
 const rows = "0,1,1,10,0,\n1,2,1,10,0,\n2,3,0.5,10,0,1\n3,4,1,40,0,2\n5,6,1,40,0,2\n"
 
@@ -45,5 +45,42 @@ test "a number that's cut off by a narrow screen can't be read as another" {
   screen = frame.text()
   for word in screen.words() {
     if word[0].is_digit() { expect numbers.has(word) or word.ends_with("…") }
+  }
+}
+
+type Digits = Int where 1 <= it <= 13
+
+fn number_of(digits: Digits?) -> Text {
+  if digits is some(count) { "7".repeat(count) } else { "" }
+}
+
+// The rows of numbers above and below the boundary between a hole's two samples.
+fn number_rows(hole: Core, columns: Size) -> List<Text> {
+  var frame = Frame.new((columns, 6))
+  draw(edit frame, hole, Proposal { stretch: hole.whole(), edge: 1, strength: 1 }, :samples, "")
+  lines = plain_lines(frame.text())
+  lines[1..3] + lines[4..6]
+}
+
+test "a row shows all that it would on a wide screen, or the start of that and an ellipsis" (
+  depth: Digits,
+  readings: [[Digits?; 3]; 2],
+) {
+  var file = ""
+  for at, digits in readings {
+    top = 10.pow(depth) + at
+    file.add("{top},{top + 1},1,{digits.map(count => number_of(count)).join(",")}\n")
+  }
+
+  hole = core_from(file)
+  in_full = number_rows(hole, 200)
+  for columns in 1..=130 {
+    for at, row in number_rows(hole, columns) {
+      if row.strip_suffix("…") is some(start) {
+        expect in_full[at].starts_with(start)
+      } else {
+        expect row == in_full[at]
+      }
+    }
   }
 }
