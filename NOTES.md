@@ -37,7 +37,7 @@
 - A refusal that was replaced only comes back by `u`, and not when its boundary is moved away or taken out.
 - `u` brings a proposal back unshifted. From the log it returns to the cursor if there is one, or else to any proposals.
 - The log on the screen chooses its columns by all of its zones, so scrolling doesn't change them. If it's still too wide, its averages are cut before its depths.
-- At every allowed size, a space at least separates the headings. A number, or a heading of the log, that doesn't fit on the screen ends in an ellipsis. The printed and saved logs are never cut.
+- At every allowed size, a space at least separates the headings. A number, or a heading of the log, that doesn't fit on the screen ends in an ellipsis, and so does any row of the chart that can't show all of its numbers in full. The printed and saved logs are never cut.
 - A list of keys only breaks between one key's words and the next key.
 - A percentage of recovery is rounded down, so 100.0 means that nothing was lost.
 - Rows and columns may be in any order, column names in any case, and other columns are ignored, even if they share a name or aren't UTF-8. A reading is rounded to six places.

@@ -75,12 +75,11 @@ fn draw_boundary(edit frame: Frame, row: Int, caption: Str) {
   put_marking_cut(edit frame, 2, row, " {caption} ", style)
 }
 
-// Text that runs off the screen ends in an ellipsis, or a trace of 0.0004 could be read as 0.000.
+// If any of the text is off the screen, even all of it, its row ends in an ellipsis. Otherwise a
+// trace of 0.0004 could be read as 0.000, or as no reading.
 fn put_marking_cut(edit frame: Frame, left: Int, row: Int, text: Str, style: Style) {
   frame.put(left, row, text, style)
-  if left < frame.columns < left + text.char_count() {
-    frame.put(frame.columns - 1, row, "…", style)
-  }
+  if left + text.char_count() > frame.columns { frame.put(frame.columns - 1, row, "…", style) }
 }
 
 fn draw_lines(edit frame: Frame, hole: Core, lines: [Line]) {
