@@ -109,7 +109,13 @@ fn check_refused(take file: List<u8>, message: Str) {
 fn printed_zones() -> List<Text> {
   lines = plain_lines(Stdout.out.utf8_lossy())
   headings = lines.find_last_where(line => line.ends_with("Copper")) else panic("there's no log")
-  copy lines[headings + 1..lines.size - 1]
+  copy lines[headings + 1..lines.size - printed_below_table().size - 1]
+}
+
+fn printed_below_table() -> List<Text> {
+  lines = Stdout.out.utf8_lossy().lines().map(line => copy line)
+  hole = lines.find_last_where(line => line.starts_with("Hole ")) else panic("there's no log")
+  copy lines[hole + 1..]
 }
 
 test "two holes aren't joined into one" {
@@ -758,4 +764,33 @@ test "blank rows above a header are skipped, in the samples and in a log" {
 
   Fs.files["log.csv"] = concat([blanks, "from_m,to_m\n0,6\n6,12\n"])
   expect review_with(twelve, "--resume log.csv", ["q"])[0].contains("Resumed with 2 zones.")
+}
+
+test "one meter's assay doesn't pass for a whole zone's grade" {
+  _ = review_with(header + "0,1,1,10,,5\n1,100,99,10,,\n", "--out log.csv", ["q"])
+  expect Fs.files["log.csv"].ends_with(
+    "\n1,0.00,100.00,100.00,100.00,100.0,10.000000,,5.000000,100.00,0.00,1.00\r\n"
+  )
+  expect printed_zones() == ["1 0.00 100.00 100.00 100.00 100.0 10.0 - 5.000"]
+  expect printed_below_table() == [
+    "Zone 1: the copper average rests on only 1.00 of 100.00 m.",
+    "Hole: the copper average rests on only 1.00 of 100.00 m.",
+  ]
+}
+
+test "an average of exactly half its row gets no line, and old and new logs both resume" {
+  samples = header + "0,2,2,10,4,1\n2,4,1,10,,\n4,5,0.5,50,,3\n7,8,1,50,,\n"
+  _ = review_with(samples, "--out new.csv", ["g4\raqq"])
+  saved = Fs.files["new.csv"].utf8_lossy().lines().map(line => copy line)
+  expect saved[1].ends_with(",4.00,2.00,2.00") and saved[2].ends_with(",2.00,0.00,1.00")
+  expect printed_below_table() == [
+    "Zone 2: the copper average rests on only 1.00 of 4.00 m.",
+    "Hole: the fractures average rests on only 2.00 of 8.00 m.",
+    "Hole: the copper average rests on only 3.00 of 8.00 m.",
+  ]
+
+  older = saved.map(line => line.split(',').list()[..9].join(","))
+  Fs.files["old.csv"] = older.join("\r\n").into_bytes()
+  opening = review_with(samples, "--resume {each("new.csv", "old.csv")}", ["qq"])[0]
+  expect opening.contains("Resumed with 2 zones.")
 }
