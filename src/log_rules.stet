@@ -21,7 +21,7 @@ pub spec fn is_saved_log(rows: [List<Text>], zones: [Span], samples: [Sample]) -
   rows.size == zones.size + 1
     and rows[0] == [
       "zone", "from_m", "to_m", "length_m", "recovered_m", "recovered_percent", "hardness",
-      "fractures", "copper",
+      "fractures", "copper", "hardness_measured_m", "fractures_measured_m", "copper_measured_m",
     ]
     and every at, zone in zones {
       zone.end <= samples.size
@@ -31,25 +31,26 @@ pub spec fn is_saved_log(rows: [List<Text>], zones: [Span], samples: [Sample]) -
 
 // A row as it's printed, or shown on the screen.
 pub spec fn is_shown_row(row: [Text], name: [u8], samples: [Sample]) -> Bool {
-  has_extent(row, name, samples)
+  row.size == 9
+    and is_extent(row[..6], name, samples)
     and is_shown_average(row[6], samples, :hardness, 1)
     and is_shown_average(row[7], samples, :fractures, 1)
     and is_shown_average(row[8], samples, :copper, 3)
 }
 
-// A row of the CSV.
+// A row of the CSV. It ends with the length that each average was weighted over.
 pub spec fn is_saved_row(row: [Text], name: [u8], samples: [Sample]) -> Bool {
-  has_extent(row, name, samples)
+  row.size == 12
+    and is_extent(row[..6], name, samples)
     and is_saved_average(row[6], samples, :hardness)
     and is_saved_average(row[7], samples, :fractures)
     and is_saved_average(row[8], samples, :copper)
+    and row[9] == fixed_point_text(measured_length(samples, :hardness), 2)
+    and row[10] == fixed_point_text(measured_length(samples, :fractures), 2)
+    and row[11] == fixed_point_text(measured_length(samples, :copper), 2)
 }
 
-// The row begins with its name, top, bottom, length, recovered length and percentage of recovery.
-spec fn has_extent(row: [Text], name: [u8], samples: [Sample]) -> Bool {
-  row.size == 9 and is_extent(row[..6], name, samples)
-}
-
+// A row begins with its name, top, bottom, length, recovered length and percentage of recovery.
 pub spec fn is_extent(cells: [Text], name: [u8], samples: [Sample]) -> Bool {
   if cells.size != 6 or samples.size == 0 { return false }
   top = samples[0].top

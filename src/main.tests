@@ -416,10 +416,11 @@ test "the printed, saved and on-screen logs have the zones that she saw and acce
     screen = press(key.bytes, edit session, edit state)
   }
 
-  var shown = List<Text>(), saved = List<Text>()
+  var shown = List<Text>(), saved = List<Text>(), below = List<Text>()
   for at, (top, bottom) in hole.zones(decisions.filter_map(depth => depth)) {
     shown.push("{at + 1} {hole.shown_row(top, bottom)}")
     saved.push("{at + 1},{hole.saved_row(top, bottom)}")
+    below += hole.lines_below("Zone {at + 1}", top, bottom)
   }
 
   if depth_offered(screen) is not none { screen = press("q", edit session, edit state) }
@@ -431,9 +432,9 @@ test "the printed, saved and on-screen logs have the zones that she saw and acce
   expect main() == 0
   whole = hole.zones([])[0]
   printed = plain_lines(Stdout.out.utf8_lossy()).join("\n")
-  expect printed.ends_with(
-    "{headings}\n{shown.join("\n")}\nHole {hole.shown_row(whole.0, whole.1)}"
-  )
+  shown.push("Hole {hole.shown_row(whole.0, whole.1)}")
+  below += hole.lines_below("Hole", whole.0, whole.1)
+  expect printed.ends_with("{headings}\n{(shown + below).join("\n")}")
   expect Fs.files["log.csv"].utf8_lossy().lines()[1..].join("\n") == saved.join("\n")
 }
 

@@ -52,7 +52,21 @@ pub fn Model.saved_row(self, top: Int, bottom: Int) -> Text {
     if @average(top, bottom, measure) is some(units) { with_point(units, 6) } else { "" }
   })
 
-  (@extent(top, bottom) + averages).join(",")
+  lengths = [0, 1, 2].map(measure => with_point(@measured(top, bottom, measure), 2))
+  (@extent(top, bottom) + averages + lengths).join(",")
+}
+
+// What's printed below the table about one of its rows.
+pub fn Model.lines_below(self, name: Str, top: Int, bottom: Int) -> List<Text> {
+  var lines = List<Text>()
+  for measure, word in ["hardness", "fractures", "copper"] {
+    measured = @measured(top, bottom, measure)
+    if @average(top, bottom, measure) is none or 2 * measured >= bottom - top { continue }
+    lengths = "{with_point(measured, 2)} of {with_point(bottom - top, 2)}"
+    lines.push("{name}: the {word} average rests on only {lengths} m.")
+  }
+
+  lines
 }
 
 // The numbers that follow the depths on a line of the chart.
@@ -68,6 +82,10 @@ fn Model.extent(self, top: Int, bottom: Int) -> List<Text> {
 
 fn Model.recovered(self, top: Int, bottom: Int) -> Int {
   @centimeters[top..bottom].count(one => one.is_recovered)
+}
+
+fn Model.measured(self, top: Int, bottom: Int, measure: Int) -> Int {
+  @centimeters[top..bottom].count(one => one.readings[measure] is not none)
 }
 
 fn Model.percent(self, top: Int, bottom: Int) -> Text {
