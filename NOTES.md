@@ -18,6 +18,7 @@
 10. Every boundary in a log that I resume comes back at exactly its depth, with no others, or the review doesn't begin. Those count as boundaries that I accepted, but resuming isn't a change, so `u` never takes it back.
 11. If I resume with the same samples and finish without a change, I save the same log again.
 12. No row of my samples or my log is ever left out without my being told.
+13. Each saved average comes with exactly the length that it was weighted over.
 
 ## Other rules
 - The hole runs from the top of its shallowest row to the bottom of its deepest, so it needn't begin at 0. Core that was lost at either end needs a row with nothing recovered.
@@ -29,6 +30,7 @@
 - Of equally strong boundaries, the shallowest comes first. So a contact in lost core is proposed at the top of the loss.
 - A measure that has no readings on one side adds nothing to a boundary's strength, and one that never varies in the hole is left out. A boundary of no strength isn't proposed. Any strength under 0.1%, even none, is shown as `<0.1%`.
 - An average is rounded down to six places, which the CSV shows. Elsewhere it's rounded to the nearest tenth, or thousandth for copper, unless that would show a trace as zero.
+- The lines below the printed table go by row and then by column, and cover the whole hole's row too. A dash gets no line, and nor does exactly half.
 - Keys pressed in a small window are dropped, even Ctrl-Z. They work again once the review has been redrawn.
 - Ctrl-Z is also dropped while a depth is being asked for, and while a boundary is being carried.
 - Esc and a key that follows at once are two keys. So Alt and a letter act as Esc and that letter.

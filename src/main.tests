@@ -43,7 +43,7 @@ test "finishing early keeps what she accepted, and leaves out the boundary that'
   Env.arguments = ["core.csv", "--out", "log.csv"]
   Stdin.after(1s, each("aqq", "alq"))
   expect main() == 0 and Stdout.out.contains(second_zone)
-  expect Fs.files["log.csv"].ends_with("2,2.00,6.00,4.00,4.00,100.0,50.000000,,\r\n")
+  expect Fs.files["log.csv"].ends_with("2,2.00,6.00,4.00,4.00,100.0,50.000000,,,4.00,0.00,0.00\r\n")
 }
 
 test "the minimum thickness is 2 m unless she chooses another" {
@@ -305,7 +305,7 @@ test "--out saves a finished log, but not one that was interrupted" {
   expect main() == 130 and not Fs.files.has("log.csv")
   Stdin.after(1s, "aq")
   expect main() == 0
-    and Fs.files["log.csv"].ends_with("2,2.00,6.00,4.00,4.00,100.0,50.000000,,\r\n")
+    and Fs.files["log.csv"].ends_with("2,2.00,6.00,4.00,4.00,100.0,50.000000,,,4.00,0.00,0.00\r\n")
 }
 
 test "an --out that's taken is refused before the review" {

@@ -24,7 +24,8 @@ fn saved_cells(name: Str, hole: Core, span: Span) -> List<Text> {
   claim log_rules.is_saved_row(result, name, hole.samples[span.start..span.end])
 
   averages = Measure.all.map(measure => hole.average(span, measure)?.text() else "")
-  extent(name, hole, span) + averages
+  lengths = Measure.all.map(measure => "{meters(hole.total(span, measure).length)}")
+  extent(name, hole, span) + averages + lengths
 }
 
 fn extent(name: Str, hole: Core, span: Span) -> List<Text> {
@@ -41,12 +42,15 @@ fn extent(name: Str, hole: Core, span: Span) -> List<Text> {
   ]
 }
 
+// The printed log, which is a table and then any cautions about its averages.
 pub fn as_table(zoning: Zoning) -> Text {
   claim any unicode.format_table(rows, _) returned text {
-    result == text and log_rules.is_printed_log(rows, zoning.zones(), zoning.hole.samples)
+    result == text + cautions(zoning)
+      and log_rules.is_printed_log(rows, zoning.zones(), zoning.hole.samples)
   }
 
   unicode.format_table(printed_rows(zoning), List.filled(headings.size, unicode.Align.right))
+    + cautions(zoning)
 }
 
 // A row for each zone, and one for the whole hole.
@@ -57,6 +61,29 @@ fn printed_rows(zoning: Zoning) -> List<List<Text>> {
   for at, zone in zoning.zones() { rows.push(cells("{at + 1}", zoning.hole, zone)) }
   rows.push(cells("Hole", zoning.hole, zoning.hole.whole()))
   rows
+}
+
+// By row, and then by column.
+fn cautions(zoning: Zoning) -> Text {
+  hole = zoning.hole
+  var lines = ""
+  for at, zone in zoning.zones() {
+    for measure in Measure.all { lines.add(caution("Zone {at + 1}", hole, zone, measure)) }
+  }
+
+  for measure in Measure.all { lines.add(caution("Hole", hole, hole.whole(), measure)) }
+  lines
+}
+
+// A line if the average rests on less than half of its row's length, and otherwise nothing.
+fn caution(name: Str, hole: Core, span: Span, measure: Measure) -> Text {
+  require span.end <= hole.samples.size
+  spec weighed = core.measured_length(hole.samples[span.start..span.end], measure)
+  claim (result != "") == (weighed != 0 and 2 * weighed < hole.thickness(span))
+
+  (measured, length) = (hole.total(span, measure).length, hole.thickness(span))
+  if measured == 0 or measured >= length - measured { return "" }
+  "{name}: the {measure.name} average rests on only {meters(measured)} of {meters(length)} m.\n"
 }
 
 pub fn as_csv(zoning: Zoning) -> Text {
@@ -81,7 +108,9 @@ fn saved_rows(zoning: Zoning) -> List<List<Text>> {
   claim every row in result { row.size > 0 }
 
   names: List<Text> = ["zone", "from_m", "to_m", "length_m", "recovered_m", "recovered_percent"]
-  var rows: List<List<Text>> = [names + Measure.all.map(measure => "{measure.name}")]
+  averages = Measure.all.map(measure => "{measure.name}")
+  lengths = Measure.all.map(measure => "{measure.name}_measured_m")
+  var rows: List<List<Text>> = [names + averages + lengths]
   for at, zone in zoning.zones() { rows.push(saved_cells("{at + 1}", zoning.hole, zone)) }
   rows
 }

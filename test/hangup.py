@@ -21,5 +21,6 @@ os.waitpid(child, 0)
 with open("layers-log.csv") as log:
     zones = log.read().splitlines()[1:]
 assert zones == [
-    f"{top + 1},{top}.00,{top + 1}.00,1.00,1.00,100.0,{top}.000000,," for top in range(ZONES)
+    f"{top + 1},{top}.00,{top + 1}.00,1.00,1.00,100.0,{top}.000000,,,1.00,0.00,0.00"
+    for top in range(ZONES)
 ]

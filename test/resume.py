@@ -8,11 +8,12 @@ ZONES = 200_000
 
 with open("fine.csv", "w") as core, open("fine-first.csv", "w", newline="\r\n") as log:
     core.write("from_m,to_m,recovered_m,hardness,fractures,copper\n")
-    log.write("zone,from_m,to_m,length_m,recovered_m,recovered_percent,hardness,fractures,copper\n")
+    log.write("zone,from_m,to_m,length_m,recovered_m,recovered_percent,hardness,fractures,copper,")
+    log.write("hardness_measured_m,fractures_measured_m,copper_measured_m\n")
     for cm in range(ZONES):
         depths = f"{cm / 100:.2f},{(cm + 1) / 100:.2f}"
         core.write(f"{depths},0.01,{cm % 97},,\n")
-        log.write(f"{cm + 1},{depths},0.01,0.01,100.0,{cm % 97}.000000,,\n")
+        log.write(f"{cm + 1},{depths},0.01,0.01,100.0,{cm % 97}.000000,,,0.01,0.00,0.00\n")
 
 child, terminal = start(
     "fine.csv", "-m", "0.01", "--resume", "fine-first.csv", "--out", "fine-second.csv"

@@ -37,8 +37,8 @@ assert b"Hole 0.00 2000.00 2000.00 1990.00 99.5" in b" ".join(output.split()), o
 with open("log.csv") as log:
     zones = log.read().splitlines()[1:]
 assert zones == [
-    "1,0.00,199.97,199.97,199.97,100.0,20.000000,12.000000,0.100000",
-    "2,199.97,500.00,300.03,300.03,100.0,20.000000,12.000000,0.100000",
-    "3,500.00,1199.99,699.99,689.99,98.5,50.000000,4.000000,1.500000",
-    "4,1199.99,2000.00,800.01,800.01,100.0,62.999837,4.000000,0.500012",
+    "1,0.00,199.97,199.97,199.97,100.0,20.000000,12.000000,0.100000,199.97,199.97,199.97",
+    "2,199.97,500.00,300.03,300.03,100.0,20.000000,12.000000,0.100000,300.03,300.03,300.03",
+    "3,500.00,1199.99,699.99,689.99,98.5,50.000000,4.000000,1.500000,689.99,689.99,689.99",
+    "4,1199.99,2000.00,800.01,800.01,100.0,62.999837,4.000000,0.500012,800.01,800.01,800.01",
 ], zones
