@@ -795,3 +795,55 @@ test "an average of exactly half its row gets no line, and old and new logs both
   opening = review_with(samples, "--resume {each("new.csv", "old.csv")}", ["qq"])[0]
   expect opening.contains("Resumed with 2 zones.")
 }
+
+type Interruption = ctrl_c | lost_terminal | signal
+
+// Reviews core.csv, and interrupts that once the keys have been pressed.
+fn interrupt_after(keys: Str, options: Str, how: Interruption = :ctrl_c) {
+  run_as_written()
+  Env.arguments = "core.csv {options}".words().map(word => copy word)
+  Stdin.after(1s, keys)
+  match how {
+    :ctrl_c => Stdin.after(2s, "\x03")
+    :lost_terminal => Stdin.stays_open = false
+    :signal => Signals.after(2s, :term)
+  }
+
+  expect main() == 130
+  Stdin.stays_open = true
+}
+
+fn saved_zones(name: Str) -> List<Text> {
+  Fs.files[name].utf8_lossy().lines()[1..].map(row => row.split(',').list()[1..3].join("–"))
+}
+
+test "each interrupted review is saved under a name of its own, and can be resumed" {
+  Fs.files["core.csv"] = copy twelve.bytes
+  interrupt_after("a", "--out zones.csv")
+  expect Log.lines == ["rocklog: the log so far is saved in zones.csv.unfinished"]
+  expect printed_zones().size == 2
+  first = copy Fs.files["zones.csv.unfinished"]
+
+  interrupt_after("g4\ra", "--out zones.csv", :lost_terminal)
+  interrupt_after("g4\ra", "--out zones.csv", :signal)
+  expect saved_zones("zones.csv.unfinished{each(2, 3)}") == ["0.00–4.00", "4.00–12.00"]
+  expect Signals.exit_signal == :term and not Fs.files.has("zones.csv")
+
+  opening = review_with(twelve, "--resume zones.csv.unfinished --out zones.csv", ["q"])[0]
+  expect opening.contains("Resumed with 2 zones.")
+  expect Fs.files["zones.csv"] == first and Fs.files["zones.csv.unfinished"] == first
+}
+
+test "an interruption makes no file if the boundaries are as they began, or there's no --out" {
+  Fs.files["core.csv"] = copy twelve.bytes
+  Fs.files["log.csv"] = concat(["from_m,to_m\n0,4\n4,12\n"])
+  resuming = "--resume log.csv --out zones.csv"
+  for keys in ["", "r", "au"] { interrupt_after(keys, "--out zones.csv") }
+  for keys in ["", "g4\rm\x1b[B", "g4\rxa"] { interrupt_after(keys, resuming) }
+  interrupt_after("a", "")
+  expect Fs.files.keys() == ["core.csv", "log.csv"] and Log.lines.is_empty()
+
+  interrupt_after("g4\rx", resuming)
+  expect Fs.files.keys() == ["core.csv", "log.csv", "zones.csv.unfinished"]
+  expect saved_zones("zones.csv.unfinished") == ["0.00–12.00"]
+}
