@@ -847,3 +847,55 @@ test "an interruption makes no file if the boundaries are as they began, or ther
   expect Fs.files.keys() == ["core.csv", "log.csv", "zones.csv.unfinished"]
   expect saved_zones("zones.csv.unfinished") == ["0.00–12.00"]
 }
+
+// What she does at a depth. A boundary that's carried goes down by 1 m.
+table Deed | keys: Str {
+  place    | "a"
+  take_out | "x"
+  move     | "m\x1b[Ba"
+}
+
+type Inside = Int where 1 <= it <= 4
+type Deeds = List<(Inside, Deed)> where it.size <= 4
+
+test "an interruption leaves a new log of exactly her boundaries, just if she changed them" (
+  resumed: Set<Inside>,
+  deeds: Deeds,
+  how: Interruption,
+  taken: [Bool; 3],
+) {
+  var boundaries = Set<Int>(), keys = ""
+  for depth in resumed { boundaries.add(depth) }
+  began = zones_of(boundaries)
+  for (depth, deed) in deeds {
+    if deed is :move and (not boundaries.has(depth) or boundaries.has(depth + 1)) { continue }
+    keys.add("g{depth}\r{deed.keys}")
+    if deed is :place { boundaries.add(depth) } else { boundaries.swap_remove(depth) }
+    if deed is :move { boundaries.add(depth + 1) }
+  }
+
+  Fs.files["log.csv"] = concat(["from_m,to_m\n", began.join("\n").replace("–", ",")])
+  names = ["", "2", "3", "4"].map(number => "zones.csv.unfinished{number}")
+  for at, is_taken in taken {
+    if is_taken { Fs.files[names[at]] = concat(["another log"]) }
+  }
+
+  before = copy Fs.files
+  interrupt_after(keys + each("", "l", "g"), "-m 1 --resume log.csv --out zones.csv", how)
+  for name, contents in before { expect Fs.files[name] == contents }
+  is_changed = zones_of(boundaries) != began
+  expect Fs.files.size == before.size + Int(is_changed)
+  if not is_changed { return }
+
+  free = names[taken.find(false) else 3]
+  expect Log.lines == ["rocklog: the log so far is saved in {free}"]
+  Env.arguments = ["core.csv", "-m", "1", "--resume", free]
+  again = begin(cli.read<Options>("rocklog")).review.zoning
+  expect again.zones().map(zone => report.span_text(again.hole, zone)) == zones_of(boundaries)
+}
+
+// The zones of a 6 m hole with boundaries at these meters.
+fn zones_of(boundaries: Set<Int>) -> List<Text> {
+  depths = (boundaries.keys() + [0, 6]).sorted()
+  List.filled_by(depths.size - 1, at => "{depths[at]}.00–{depths[at + 1]}.00")
+}
