@@ -19,6 +19,7 @@
 11. If I resume with the same samples and finish without a change, I save the same log again.
 12. No row of my samples or my log is ever left out without my being told.
 13. Each saved average comes with exactly the length that it was weighted over.
+14. With `--out`, an interrupted review in which I changed the boundaries leaves a log that resumes with exactly those boundaries, if the file can be made. No file is ever replaced.
 
 ## Other rules
 - The hole runs from the top of its shallowest row to the bottom of its deepest, so it needn't begin at 0. Core that was lost at either end needs a row with nothing recovered.
@@ -53,4 +54,5 @@
 - A resumed zone's thickness is judged once the first zone has grown to the top of the hole, and the last to its bottom. A row isn't the last if another follows it, even one that can't be read.
 - A log's refusal begins `rocklog: --resume: `, and names the first line at fault, whatever the fault. Within a row the order is its cells, meeting the zone before, its depths in the samples, and its thickness. No line is named for a log that has no zones.
 - A mistake in the samples, or a hole that's too short, is reported before one in a resumed log, and that before a problem with `--out`.
+- Only where the boundaries stand decides whether an unfinished log is saved. Refusals, a boundary that's still being carried, and changes that cancel out don't count. A second Ctrl-C or signal during that save is dropped, and a failed save doesn't change the exit code.
 - The exit code is 0 for a finished log, 1 for a problem with a file or the terminal, 2 for a wrong option and 130 after Ctrl-C. A signal such as SIGTERM prints the log so far, and then ends the program with that signal.

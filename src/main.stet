@@ -4,6 +4,7 @@
 import cli
 import io
 import screen_io { ScreenIo }
+import sockets
 import system
 import terminal
 import extra/term_ui as ui
@@ -142,6 +143,53 @@ fn check_can_save(out: Path) {
   }
 }
 
+// Saves the log under the first free name beside `out`. Returns where it went, or why it didn't.
+fn save_unfinished(out: cli.File, log: Str) -> LogLine {
+  // A name that's taken never stops the save.
+  claim io.save_new returned _ or any io.save_new(_, _, _) failed why { why.reason is not :exists }
+
+  var number = 1
+  loop {
+    extension: Text = if number == 1 { "unfinished" } else { "unfinished{number}" }
+    io.save_new("{out.path()}.{extension}", log) catch e {
+      if e.reason is not :exists {
+        return "can't save the log so far, which is printed above: {e}"
+      }
+
+      number += 1
+      continue
+    }
+
+    return "the log so far is saved in {system.unquoted_line("{out.text()}.{extension}")}"
+  }
+}
+
+// Runs the review, and saves her boundaries if it's interrupted after she has changed them. Returns
+// how it ended, and anything to tell her about that save.
+fn run_keeping_work(edit state: App, out: cli.File?) -> (ui.Ending, LogLine?) {
+  claim if succeeds {
+    (save_unfinished called)
+      == (result.0 is :interrupted
+        and out is not none
+        and state.review.zoning.zones() != (old state.review.zoning).zones())
+  }
+
+  claim every report.as_csv(saved) returned _ { saved == state.review.zoning }
+
+  opening = state.review.zoning.zones()
+
+  // The screen takes the first Ctrl-C or signal itself. A second one mustn't stop the save.
+  sockets.ignore_signals([:int, :term, :hup, :quit], () => {
+    ending = run_on_screen(edit state)
+    var notice: LogLine? = none
+    if ending is :interrupted and out is some(file) and state.review.zoning.zones() != opening {
+      notice = save_unfinished(file, report.as_csv(state.review.zoning))
+    }
+
+    (ending, notice)
+  })
+}
+
 fn run(options: Options) -> ui.Ending {
   claim before run_on_screen(opening) {
     any begin(_) returned begun { identical(opening, begun) }
@@ -154,16 +202,15 @@ fn run(options: Options) -> ui.Ending {
     any report.as_table(_) returned log { text == log.trim_end() }
   }
 
-  claim if succeeds {
-    (io.save_new returned _) == (result is :quit and options.out is not none)
-  }
+  claim if succeeds and result is :quit { (io.save_new returned _) == (options.out is not none) }
 
   // Printing can wait for a terminal that's gone, so nothing is printed while a save is owed.
   claim after Console.print(_) returned _ { io.save_new never called }
 
-  // What's saved is the log of the zones that were printed, and it goes where she asked.
+  // What's saved is the log of the zones that were printed. A finished one goes where she asked.
   claim before io.save_new(path, bytes) {
-    (options.out is some(out) and path == out.path())
+    options.out is some(out)
+      and (run_on_screen returned :interrupted or path == out.path())
       and any report.as_csv(_) returned log { bytes == log }
   }
 
@@ -173,7 +220,7 @@ fn run(options: Options) -> ui.Ending {
 
   var state = begin(options)
   if options.out is some(out) { check_can_save(out.path()) }
-  ending = run_on_screen(edit state)
+  (ending, notice) = run_keeping_work(edit state, options.out)
 
   var unsaved: Failure? = none
   if ending is :quit and options.out is some(out) {
@@ -185,6 +232,7 @@ fn run(options: Options) -> ui.Ending {
   // The log is printed however the review ended, so that neither Ctrl-C nor a failed save loses her
   // decisions.
   Console.print(report.as_table(state.review.zoning).trim_end())
+  if notice is some(line) { Log.line("rocklog: {line}") }
   if unsaved is some(failure) { fail failure }
   ending
 }

@@ -899,3 +899,11 @@ fn zones_of(boundaries: Set<Int>) -> List<Text> {
   depths = (boundaries.keys() + [0, 6]).sorted()
   List.filled_by(depths.size - 1, at => "{depths[at]}.00–{depths[at + 1]}.00")
 }
+
+test "an unfinished log that can't be saved is still printed, with the reason and the same code" {
+  Fs.free_bytes = 0
+  interrupt_after("a", "--out zones.csv")
+  expect Stdout.out.contains(second_zone) and Fs.files.keys() == ["core.csv"]
+  reason = `"./zones.csv.unfinished": the disk is full`
+  expect Log.lines == ["rocklog: can't save the log so far, which is printed above: {reason}"]
+}

@@ -1,10 +1,12 @@
 #!/usr/bin/env python3
-"""Resumes a 2 km hole with a zone for every centimeter, and saves the same log again."""
+"""Resumes a 2 km hole with a zone for every centimeter, and saves it finished and unfinished."""
 import os
+import signal
 
 from on_terminal import read, read_until, start
 
 ZONES = 200_000
+LEAVE_SCREEN = b"\x1b[?1049l"
 
 with open("fine.csv", "w") as core, open("fine-first.csv", "w", newline="\r\n") as log:
     core.write("from_m,to_m,recovered_m,hardness,fractures,copper\n")
@@ -26,3 +28,21 @@ while read(terminal):
 assert os.waitpid(child, 0)[1] == 0
 with open("fine-first.csv", "rb") as first, open("fine-second.csv", "rb") as second:
     assert second.read() == first.read()
+
+# This save takes long enough for a second signal to arrive during it.
+child, terminal = start(
+    "fine.csv", "-m", "0.01", "--resume", "fine-first.csv", "--out", "fine-third.csv"
+)
+read_until(terminal, b"Resumed")
+os.write(terminal, b"g0.01\rx")
+read_until(terminal, b"Took")
+os.kill(child, signal.SIGTERM)
+read_until(terminal, LEAVE_SCREEN)
+os.kill(child, signal.SIGTERM)
+while read(terminal):
+    pass
+
+assert os.waitstatus_to_exitcode(os.waitpid(child, 0)[1]) == -signal.SIGTERM
+with open("fine-third.csv.unfinished") as log:
+    bottoms = [row.split(",")[2] for row in log][1:]
+assert bottoms == [f"{cm / 100:.2f}" for cm in range(2, ZONES + 1)]
