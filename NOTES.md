@@ -1,8 +1,6 @@
 # Notes
 
 ## Open questions about the spec
-- Should a resumed log keep zones that are thinner than today's minimum? A log doesn't say what minimum it was made with. Rule 2 forbids such a zone and rule 10 forbids dropping a boundary, so the log is refused. To resume it, give the smaller `--min-thickness` again.
-- Should a log be checked against the hole's name? Only its `from_m` and `to_m` are used, and `--out` saves no name. So rule 7 is taken to be about the samples, and another hole's log is resumed if its depths fit.
 - Should a cell of several lines with fewer commas be refused too? Rule 12 would need that, but such notes have to work, so they're read. Two stray quotes can therefore still hide a row that's short of cells, or one in a file whose header is itself lengthened by a stray quote.
 
 ## Rules that must always hold
@@ -12,11 +10,11 @@
 4. A sample weighs its drilled length in an average, however little of it was recovered. Lost core and readings that weren't taken never count as zero.
 5. A zone's recovery is the core that really came up from it.
 6. I'm always offered the strongest boundary that's left, and never one whose refusal still stands.
-7. A file that names two holes in one of the hole columns never gives me a log.
+7. A file of samples that names two holes in one of the hole columns never gives me a log.
 8. No decision is made or taken back while the window is too small, which is under 60 columns or under 16 rows.
 9. A change touches only the depths that I chose, and `u` brings back exactly the decisions and proposals from before it, however many changes I take back.
 10. Every boundary in a log that I resume comes back at exactly its depth, with no others, or the review doesn't begin. Those count as boundaries that I accepted, but resuming isn't a change, so `u` never takes it back.
-11. If I resume with the same samples and finish without a change, I save the same log again.
+11. If I resume with the same samples and the same minimum, and finish without a change, I save the same log again.
 12. No row of my samples or my log is ever left out without my being told.
 13. Each saved average comes with exactly the length that it was weighted over.
 14. With `--out`, an interrupted review in which I changed the boundaries leaves a log that resumes with exactly those boundaries, if the file can be made. No file is ever replaced.
@@ -51,7 +49,8 @@
 - A file that begins with either UTF-16 byte order mark is refused for its encoding.
 - A hole that's shorter than the minimum thickness is refused, and so is an `--out` file that already exists or can't be made. Both are refused before the review begins.
 - A resumed log's CSV, encoding, headings, blank rows and depths are read as the samples' are, but its rows have to be in order.
-- A resumed zone's thickness is judged once the first zone has grown to the top of the hole, and the last to its bottom. A row isn't the last if another follows it, even one that can't be read.
+- A log isn't checked against the hole's name, so another hole's log is resumed if its depths fit.
+- A resumed log with a zone under today's minimum is refused. A zone's thickness is judged once the first zone has grown to the top of the hole, and the last to its bottom. A row isn't the last if another follows it, even one that can't be read.
 - A log's refusal begins `rocklog: --resume: `, and names the first line at fault, whatever the fault. Within a row the order is its cells, meeting the zone before, its depths in the samples, and its thickness. No line is named for a log that has no zones.
 - A mistake in the samples, or a hole that's too short, is reported before one in a resumed log, and that before a problem with `--out`.
 - Only where the boundaries stand decides whether an unfinished log is saved. Refusals, a boundary that's still being carried, and changes that cancel out don't count. A second Ctrl-C or signal during that save is dropped, and a failed save doesn't change the exit code.
