@@ -907,3 +907,13 @@ test "an unfinished log that can't be saved is still printed, with the reason an
   reason = `"./zones.csv.unfinished": the disk is full`
   expect Log.lines == ["rocklog: can't save the log so far, which is printed above: {reason}"]
 }
+
+test "reviews that are interrupted at the same moment each keep their own log" {
+  Env.arguments = ["core.csv", "--out", "zones.csv"]
+  out = cli.read<Options>("rocklog").out else panic("--out is given")
+  logs: List<Text> = ["first", "second", "third"]
+  notices = tasks.map(logs, 3, log => "{save_unfinished(out, log)}")
+  for at, notice in notices {
+    expect Fs.files[notice.trim_prefix("the log so far is saved in ")] == logs[at]
+  }
+}
