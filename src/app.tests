@@ -87,6 +87,12 @@ test "a wrong depth is left for her to correct" {
   expect not desk.screen.contains("depth")
 }
 
+test "a pasted depth is dropped, and a typed one may begin with its point" {
+  var desk = Desk.new(twelve())
+  desk.check("g\x1b[200~7\x1b[201~.5", ["Go to depth (m): .5\n"])
+  desk.check("\r", ["Place a boundary at 1.00 m? Strength 9.1%"])
+}
+
 test "a narrow window has all of a deep hole's advice, and the end of a long answer" {
   var desk = Desk.new("1000,1100,100,10,,\n1100,1200,100,50,,\n", (60, 16))
   desk.check(each("", "g1100\r") + "g{"9".repeat(100)}12\r", [
@@ -186,6 +192,16 @@ test "the cursor's sides pass a refusal, which can be replaced or taken out" {
   expect desk.zones() == "0.00–6.00 (10.0), 6.00–12.00 (50.0)"
   desk.check("u", ["1 zone ", "Refused boundary at 6.00 m", "6.00 m is refused again."])
   desk.check("x{escape}", ["Boundary at 6.00 m?"])
+}
+
+test "a refusal that was replaced only comes back by undo" {
+  var desk = Desk.new(twelve())
+  desk.press("rg6\rax")
+  if each(true, false) {
+    desk.check(escape, ["Boundary at 6.00 m? Strength 100.0%"])
+  } else {
+    desk.check("uu", ["Refused boundary at 6.00 m", "6.00 m is refused again."])
+  }
 }
 
 test "a boundary is carried as far as the minimum allows, and put down or put back" {

@@ -917,3 +917,53 @@ test "reviews that are interrupted at the same moment each keep their own log" {
     expect Fs.files[notice.trim_prefix("the log so far is saved in ")] == logs[at]
   }
 }
+
+test "a short hole is reported before a mistake in the log, and that before a taken --out" {
+  Fs.files["core.csv"] = copy twelve.bytes
+  Fs.files["log.csv"] = concat(["from_m,to_m\n0,6\n6,15\n"])
+  (minimum, message) = each(
+    ("", "--resume: line 3: no sample begins or ends at 15.00 m"),
+    ("--min-thickness 13", "the hole is 12.00 m long, which is less than --min-thickness"),
+  )
+  Env.arguments = "core.csv --resume log.csv --out log.csv {minimum}".words().map(word => copy word)
+  expect main() == 1 and Log.lines == ["rocklog: {message}"]
+}
+
+test "another hole's log is resumed if its depths fit" {
+  rows = twelve.lines()[1..].map(row => "A,{row}\n")
+  Fs.files["log.csv"] = concat(["hole_id,from_m,to_m\nB,0,4\nB,4,12\n"])
+  opening = review_with("hole_id,{header}{rows.join("")}", "--resume log.csv", ["qq"])[0]
+  expect opening.contains("Resumed with 2 zones.")
+  expect opening.contains("Boundary at 6.00 m? Strength 50.0%")
+}
+
+test "a row that's short of cells can still pass for part of a note" {
+  _ = review_with(noted_header + "0,2,2,10,,,\"\n2,4,2,90\"\n4,6,2,10,,,shale\n", "", ["q"])
+  expect printed_zones() == ["1 0.00 6.00 6.00 4.00 66.6 10.0 - -"]
+}
+
+test "a folder or a dangling link counts as a taken name for an unfinished log" {
+  Fs.files["core.csv"] = copy twelve.bytes
+  io.make_folders("zones.csv.unfinished")
+  file_details.make_symlink("gone.csv", "zones.csv.unfinished2")
+  interrupt_after("a", "--out zones.csv")
+  expect Log.lines == ["rocklog: the log so far is saved in zones.csv.unfinished3"]
+  expect saved_zones("zones.csv.unfinished3").size == 2 and not io.exists("gone.csv")
+}
+
+test "Ctrl-C in a small window prints and saves the whole log, with its cautions" {
+  run_as_written()
+  Fs.files["core.csv"] = twelve.replace("\n0,1,1,10,,", "\n0,1,1,10,,5").into_bytes()
+  Env.arguments = ["core.csv", "--out", "zones.csv"]
+  Stdin.after(1s, "a")
+  resize_after(2s, 80, 9)
+  Stdin.after(3s, "u\x03")
+  expect main() == 130 and printed_zones().size == 2
+  expect printed_below_table() == [
+    "Zone 1: the copper average rests on only 1.00 of 6.00 m.",
+    "Hole: the copper average rests on only 1.00 of 12.00 m.",
+  ]
+  expect Log.lines == ["rocklog: the log so far is saved in zones.csv.unfinished"]
+  expect Fs.files["zones.csv.unfinished"].utf8_lossy().lines()[1]
+    == "1,0.00,6.00,6.00,6.00,100.0,10.000000,,5.000000,6.00,0.00,1.00"
+}
