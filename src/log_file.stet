@@ -1,8 +1,7 @@
 // Reads a log that was saved, and finds its zones in today's samples.
-import csv
 import ./core { Span }
 import ./sample { Cm, Meters, meters }
-import ./sample_file { Invalid, Problem, Record, folded, is_as_written, is_blank_record }
+import ./sheet { Record, Sheet, Unreadable, are_names_in, folded, is_as_written }
 import ./zoning { Verdict, Zoning }
 
 const columns: [Str] = ["from_m", "to_m"]
@@ -13,12 +12,12 @@ pub type Mismatch =
   | no_edge(depth: Cm)
   | too_thin(thickness: Cm, minimum: Cm)
 
-pub type Unusable = unreadable(Invalid) | no_zones | mismatch(line: Size, Mismatch)
+pub type Unusable = unreadable(Unreadable) | no_zones | mismatch(line: Size, Mismatch)
 
 pub Unusable is Shown {
   fn text(self) -> LogLine {
     match self {
-      :unreadable(invalid) => "{invalid}"
+      :unreadable(fault) => "{fault}"
       :no_zones => "there are no zones below the header"
       :mismatch(line, mismatch) => "line {line}: {reason(mismatch)}"
     }
@@ -40,9 +39,9 @@ data Row { line: Size, top: Cm, bottom: Cm } where top < bottom
 // There's an accepted boundary at exactly each depth where one row of the log ends and the next
 // begins. There's no other decision, and nothing to undo.
 pub spec fn is_resumed_from(current: Zoning, text: [u8]) -> Bool {
-  records = sample_file.records_of(text)
+  records = sheet.records_of(text)
   header = records.first() else return false
-  listed = without_blanks(records[1..])
+  listed = records[1..]
   current.changes.is_empty()
     and (every edge: Size {
       current.verdict(edge) == if current.resumed.has(edge) { some(Verdict.accepted) } else { none }
@@ -53,10 +52,6 @@ pub spec fn is_resumed_from(current: Zoning, text: [u8]) -> Bool {
         and depth_in(header, listed[at], "to_m") == below.top
         and depth_in(header, listed[at + 1], "from_m") == below.top
     }
-}
-
-spec fn without_blanks(records: [List<List<u8>>]) -> [List<List<u8>>] {
-  records.filter(record => not is_blank_record(record))
 }
 
 // The centimeters that the record has under this heading.
@@ -76,9 +71,9 @@ pub fn resume(text: Str, fresh: Zoning) -> Zoning fails Unusable {
   claim if succeeds { is_resumed_from(result, text) }
 
   var rows = List<Row>()
-  read_rows(text, edit rows) catch invalid {
+  read_rows(text, edit rows) catch fault {
     _ = find_zones(rows, fresh, is_whole_log: false)  // A line above may be the first at fault.
-    fail Unusable.unreadable(invalid)
+    fail Unusable.unreadable(fault)
   }
 
   if rows.is_empty() { fail Unusable.no_zones }
@@ -153,42 +148,24 @@ spec fn are_read_from(rows: [Row], header: [List<u8>], listed: [List<List<u8>>])
 }
 
 // If this fails, `rows` has all those above the mistake.
-fn read_rows(text: Str, edit rows: List<Row>) fails Invalid {
+fn read_rows(text: Str, edit rows: List<Row>) fails Unreadable {
   proved require rows.is_empty()
-  spec records = sample_file.records_of(text)
+  spec records = sheet.records_of(text)
   claim if succeeds {
-    records.size > 0 and are_read_from(rows, records[0], without_blanks(records[1..]))
+    records.size > 0 and are_read_from(rows, records[0], records[1..])
   }
 
-  var reader = csv.reader(text, ',')
-  if not sample_file.find_header(edit reader) {
-    fail Invalid { line: 1, problem: :no_column(columns[0]) }
-  }
+  var file = Sheet.open(text, columns)
+  while file.next() {
+    invariant rows.size < records.size and file.unread() == records[rows.size + 1..]
+    invariant are_names_in(file.names, records[0])
+    invariant are_read_from(rows, records[0], records[1..rows.size + 1])
 
-  names = sample_file.read_header(reader.row, columns) catch problem {
-    fail Invalid { line: reader.line, problem }
-  }
-
-  prove records.size > 0 and records[1..] == csv.table_of(reader.remaining(), ',')
-  prove names.size == records[0].size
-    and every at, name in names { name.bytes == folded(records[0][at]) }
-  spec var done = 1
-  while sample_file.next_record(edit reader) {
-    invariant reader.separator_byte() == ',' and not reader.is_exact()
-    invariant 1 <= done <= records.size and records[done..] == csv.table_of(reader.remaining(), ',')
-    invariant are_read_from(rows, records[0], without_blanks(records[1..done]))
-
-    prove is_as_written(reader.row, records[done])
-    spec done += 1
-    if sample_file.is_empty_row(reader) { continue }
-    row = read_row(Record { names, cells: reader.row }, reader.line) catch problem {
-      fail Invalid { line: reader.line, problem }
-    }
-
-    proof is_depth_in(records[0], records[done - 1], names, reader.row, "from_m", row.top)
-    proof is_depth_in(records[0], records[done - 1], names, reader.row, "to_m", row.bottom)
-    prove without_blanks(records[1..done])
-      == without_blanks(records[1..done - 1]) + [records[done - 1]]
+    record = file.record()
+    row = read_row(record)
+    spec written = records[rows.size + 1]
+    proof is_depth_in(records[0], written, record.names, record.cells, "from_m", row.top)
+    proof is_depth_in(records[0], written, record.names, record.cells, "to_m", row.bottom)
     rows.push(row)
   }
 }
@@ -208,20 +185,19 @@ proof fn is_depth_in(
   column: Str,
   depth: Int,
 ) {
-  require names.size == header.size and every at, name in names { name.bytes == folded(header[at]) }
+  require are_names_in(names, header)
   require is_as_written(cells, record) and gives(names, cells, column, depth)
   claim depth_in(header, record, column) == depth
 }
 
-fn read_row(record: Record, line: Size) -> Row {
+fn read_row(record: Record) -> Row {
   claim if succeeds {
     gives(record.names, record.cells, "from_m", result.top)
       and gives(record.names, record.cells, "to_m", result.bottom)
   }
 
-  sample_file.check_cells(record.cells, record.names.size)
-  top = sample_file.read_length(record, "from_m")
-  bottom = sample_file.read_length(record, "to_m")
-  if bottom <= top { fail Problem.upside_down }
-  Row { line, top, bottom }
+  top = record.length("from_m")
+  bottom = record.length("to_m")
+  record.check_depths(top, bottom)
+  Row { line: record.line, top, bottom }
 }

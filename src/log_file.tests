@@ -2,6 +2,7 @@ import ./core { Core }
 import ./helpers { core_from, hardness_rows }
 import ./model { Drilling, Length, Model }
 import ./report
+import ./sample_file
 
 const heading = "from_m,to_m\n"
 const twelve = hardness_rows([5; 12])

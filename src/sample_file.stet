@@ -1,7 +1,7 @@
-// Reads a hole's samples from CSV. log_file shares its way of reading headings and depths.
-import csv
+// Reads a hole's samples from CSV.
 import system { unquoted_line }
-import ./sample { Cm, Measure, Meters, Millionths, Reading, Sample }
+import ./sample { Measure, Meters, Millionths, Reading, Sample }
+import ./sheet { Record, Sheet, Unreadable, folded, is_as_written, is_blank_cell }
 
 const columns: [Str] = ["from_m", "to_m", "recovered_m", "hardness", "fractures", "copper"]
 
@@ -11,16 +11,10 @@ const hole_columns: [Str] = ["hole", "hole_id", "holeid", "bhid", "dhid"]
 // A hole's name, and the line that gives it.
 pub data HoleName { text: Text, line: Size }
 
+// What can be wrong with the samples, besides what `sheet` finds.
 pub type Problem =
-  | broken_csv(csv.ErrorKind)
-  | no_column(Text)
-  | repeated_column(Text)
   | no_samples
-  | hidden_row
-  | wrong_cell_count
-  | bad_length(column: Text)
   | bad_reading(Measure)
-  | upside_down
   | too_much_recovered
   | reading_without_core
   | overlap(other_line: Size)
@@ -31,16 +25,9 @@ pub data Invalid { line: Size, problem: Problem }
 pub Invalid is Shown {
   fn text(self) -> LogLine {
     reason: LogLine = match @problem {
-      :broken_csv(kind) => "{kind.message()}{advice(kind)}"
-      :no_column(name) => "there's no column called {name}"
-      :repeated_column(name) => "more than one column is called {name}"
       :no_samples => "there are no samples below the header"
-      :hidden_row => "a quoted cell runs over several lines, and may hide a row"
-      :wrong_cell_count => "this row doesn't have as many cells as the header"
-      :bad_length(column) => "{column} must be meters in whole centimeters, 0 or more, as in 12.35"
       :bad_reading(measure) =>
         "{measure.name} must be a number from 0 to 9e12, or blank if it wasn't measured"
-      :upside_down => "to_m must be deeper than from_m"
       :too_much_recovered => "recovered_m is more than was drilled"
       :reading_without_core => "no core was recovered, so the readings must be blank"
       :overlap(other_line) => "this sample overlaps the one on line {other_line}"
@@ -54,23 +41,15 @@ pub Invalid is Shown {
   }
 }
 
-// The library only gives its advice in a message that doesn't begin with the line.
-table advice(kind: csv.ErrorKind) -> LogLine {
-  :bare_quote       => " (put the whole cell in quotes, and double any quote inside it)"
-  :text_after_quote => " (a quote inside a quoted cell has to be doubled)"
-  :bare_cr          => " (a line has to end in LF or CRLF)"
-  else              => ""
-}
-
 type Row { line: Size, sample: Sample }
 
 // Returns the samples from the top down. A gap between rows becomes a sample of lost core.
-pub fn parse(text: Str) -> List<Sample> fails Invalid {
+pub fn parse(text: Str) -> List<Sample> fails Unreadable | Invalid {
   claim if succeeds { result.size > 0 and sample.is_unbroken(result) }
   claim if succeeds { is_hole_of(result, read_rows(text)) }
 
-  // A file of sound rows is only refused if it has none, or if two of them overlap.
-  claim if read_rows(text) returns rows { succeeds == (rows.size > 0 and are_apart(rows)) }
+  // A file of sound rows is only refused if two of them overlap.
+  claim if read_rows(text) returns rows { succeeds == are_apart(rows) }
 
   listed = read_rows(text)
   fill_gaps(listed.sorted_by(row => row.sample.top))
@@ -143,12 +122,9 @@ fn fill_gaps(rows: [Row]) -> List<Sample> {
 }
 
 fn read_rows(text: Str) -> List<Row> {
-  // It looks at every record below the header, and keeps a sample for each that isn't empty.
-  spec records = records_of(text)
-  claim if succeeds {
-    0 < result.size == records[1..].count(record => not is_blank_record(record))
-  }
-
+  // It keeps a sample for each record below the header.
+  spec records = sheet.records_of(text)
+  claim if succeeds { 0 < result.size == records.size - 1 }
   claim if succeeds {
     every read_sample(_) returned found { is_listed(found, result) }
   }
@@ -162,135 +138,40 @@ fn read_rows(text: Str) -> List<Row> {
   claim if succeeds { is_one_hole(records[0], records[1..]) }
 
   // The names come from the first record, and each sample's cells are a record, unchanged.
-  claim before read_header(cells, _) { is_as_written(cells, records[0]) }
+  claim before read_sample(record) {
+    records.size > 0 and sheet.are_names_in(record.names, records[0])
+  }
+
   claim before read_sample(record) {
     any written in records { is_as_written(record.cells, written) }
   }
 
-  claim before read_sample(record) {
-    any read_header(_, _) returned header { record.names == header }
-  }
-
-  // csv.named_reader would refuse a repeated name even among the columns that aren't needed.
-  var reader = csv.reader(text, ','), rows = List<Row>()
-  if not find_header(edit reader) { fail Invalid { line: 1, problem: :no_column(columns[0]) } }
-  header_line = reader.line
-  names = read_header(reader.row, columns) catch problem {
-    fail Invalid { line: header_line, problem }
-  }
-
-  var holes = List<HoleName?>.filled(names.size, none)
-
-  prove records.size > 0 and records[1..] == csv.table_of(reader.remaining(), ',')
-  spec var done = 1
-  while next_record(edit reader) {
-    invariant reader.separator_byte() == ',' and not reader.is_exact()
-    invariant every unread in csv.table_of(reader.remaining(), ',') { records.has(unread) }
-    invariant rows.size
-        + csv.table_of(reader.remaining(), ',').count(record => not is_blank_record(record))
-      == records[1..].count(record => not is_blank_record(record))
+  var file = Sheet.open(text, columns), rows = List<Row>()
+  var holes = List<HoleName?>.filled(file.names.size, none)
+  while file.next() {
+    invariant rows.size < records.size and file.unread() == records[rows.size + 1..]
+    invariant sheet.are_names_in(file.names, records[0]) and holes.size == file.names.size
 
     // Each record so far agrees with the first name in each column, and so with the others.
-    invariant 1 <= done <= records.size and records[done..] == csv.table_of(reader.remaining(), ',')
-    invariant holes.size == names.size
-    invariant every written in records[1..done] { is_from(holes, names, written) }
+    invariant every written in records[1..rows.size + 1] { is_from(holes, file.names, written) }
 
-    prove is_as_written(reader.row, records[done])
-    spec done += 1
-    if is_empty_row(reader) { continue }
+    record = file.record()
+    prove is_as_written(record.cells, records[rows.size + 1])
     found = {
-      check_cells(reader.row, names.size)
-      record = Record { names, cells: reader.row }
-      check_hole(edit holes, record, reader.line)
+      check_hole(edit holes, record)
       read_sample(record)
-    } catch problem {
-      fail Invalid { line: reader.line, problem }
+    } catch Problem(problem) {
+      fail Invalid { line: record.line, problem }
     }
 
-    rows.push(Row { line: reader.line, sample: found })
+    rows.push(Row { line: record.line, sample: found })
   }
 
-  if rows.is_empty() { fail Invalid { line: header_line, problem: :no_samples } }
+  if rows.is_empty() {
+    fail Invalid { line: file.header_line, problem: :no_samples }
+  }
+
   rows
-}
-
-// The header, which is the first record that isn't blank, and all those below it.
-pub spec fn records_of(text: [u8]) -> [List<List<u8>>] {
-  from_header(csv.table_of(csv.without_bom(text, true), ','))
-}
-
-pub spec fn from_header(records: [List<List<u8>>]) -> [List<List<u8>>] {
-  if records.size > 0 and is_blank_record(records[0]) { from_header(records[1..]) } else { records }
-}
-
-// Reads as far as the first row that isn't blank. Returns false if there's none.
-pub fn find_header(edit reader: csv.Reader) -> Bool {
-  proved require reader.separator_byte() == ',' and not reader.is_exact()
-  spec records = from_header(csv.table_of((old reader).remaining(), ','))
-  claim if succeeds and result {
-    records.size > 0
-      and is_as_written(reader.row, records[0])
-      and records[1..] == csv.table_of(reader.remaining(), ',')
-      and reader.separator_byte() == ','
-      and not reader.is_exact()
-  }
-
-  while next_record(edit reader) {
-    invariant reader.separator_byte() == ',' and not reader.is_exact()
-    invariant from_header(csv.table_of(reader.remaining(), ',')) == records
-
-    if not is_empty_row(reader) { return true }
-  }
-
-  false
-}
-
-pub fn next_record(edit reader: csv.Reader) -> Bool {
-  reader.next() catch e { fail Invalid { line: e.line, problem: :broken_csv(e.kind) } }
-}
-
-// Returns each column's name, as it would be spelled in `needed`.
-pub fn read_header(cells: [Text], needed: [Str]) -> List<Text> {
-  claim if succeeds {
-    result.size == cells.size
-      and every at, text in cells { result[at] == text.trim().lower_ascii() }
-  }
-
-  check_cells(cells, cells.size)
-  names = cells.map(text => text.trim().lower_ascii())
-  for column in needed {
-    times = names.count(name => name == column)
-    if times == 0 { fail Problem.no_column(column) }
-    if times > 1 { fail Problem.repeated_column(column) }
-  }
-
-  names
-}
-
-// Fails unless the cells make exactly one row. Two ditto marks are valid CSV for one long cell,
-// which takes in the end of one row and the start of the next.
-pub fn check_cells(cells: [Text], header_size: Size) {
-  for text in cells {
-    has_line_break = text.has('\n') or text.has('\r')
-    if has_line_break and text.count(",") >= header_size - 1 { fail Problem.hidden_row }
-  }
-
-  if cells.size != header_size { fail Problem.wrong_cell_count }
-}
-
-// A spreadsheet writes an empty row as a line of commas.
-pub fn is_empty_row(reader: csv.Reader) -> Bool { reader.row.all(text => text.is_blank()) }
-
-pub spec fn is_as_written(cells: [Text], written: [List<u8>]) -> Bool {
-  cells.size == written.size and every at, text in cells { text.bytes == written[at] }
-}
-
-pub spec fn is_blank_record(record: [List<u8>]) -> Bool {
-  every bytes in record { is_blank_cell(bytes) }
-}
-
-spec fn is_blank_cell(bytes: [u8]) -> Bool {
-  every char in utf8_chars(bytes) { is_blank_char(char) }
 }
 
 // No column of hole names has two different ones.
@@ -327,8 +208,6 @@ spec fn has_name(record: [List<u8>], at: Int) -> Bool {
   0 <= at < record.size and not is_blank_cell(record[at])
 }
 
-pub spec fn folded(bytes: [u8]) -> [u8] { bytes.trim().lower_ascii() }
-
 // Only a blank is a missing reading, and only a number is a reading. One of up to six places is
 // kept exactly.
 spec fn is_read_from(reading: Reading?, text: Str) -> Bool {
@@ -340,11 +219,8 @@ spec fn is_read_from(reading: Reading?, text: Str) -> Bool {
     }
 }
 
-// A row's cells, and the names of their columns.
-pub data Record { names: [Text], cells: [Text] }
-
 // `firsts` has the first hole that each column named, if it has named one yet.
-fn check_hole(edit firsts: List<HoleName?>, record: Record, line: Size) {
+fn check_hole(edit firsts: List<HoleName?>, record: Record) {
   require firsts.size == record.names.size == record.cells.size
   claim firsts.size == old firsts.size
   claim every at, first in old firsts { first is none or firsts[at] == first }
@@ -358,42 +234,37 @@ fn check_hole(edit firsts: List<HoleName?>, record: Record, line: Size) {
     if firsts[at] is some(first) {
       if name.lower_ascii() != first.text.lower_ascii() { fail Problem.other_hole(name, first) }
     } else {
-      firsts[at] = HoleName { text: name, line }
+      firsts[at] = HoleName { text: name, line: record.line }
     }
   }
 }
 
 fn read_sample(record: Record) -> Sample {
   claim if succeeds {
-    Meters.read(cell(record, "from_m"))?.units == result.top
-      and Meters.read(cell(record, "to_m"))?.units == result.bottom
-      and Meters.read(cell(record, "recovered_m"))?.units == result.recovered
-      and is_read_from(result.reading(:hardness), cell(record, "hardness"))
-      and is_read_from(result.reading(:fractures), cell(record, "fractures"))
-      and is_read_from(result.reading(:copper), cell(record, "copper"))
+    Meters.read(record.cell("from_m"))?.units == result.top
+      and Meters.read(record.cell("to_m"))?.units == result.bottom
+      and Meters.read(record.cell("recovered_m"))?.units == result.recovered
+      and is_read_from(result.reading(:hardness), record.cell("hardness"))
+      and is_read_from(result.reading(:fractures), record.cell("fractures"))
+      and is_read_from(result.reading(:copper), record.cell("copper"))
   }
 
-  top = read_length(record, "from_m")
-  bottom = read_length(record, "to_m")
-  recovered = read_length(record, "recovered_m")
+  top = record.length("from_m")
+  bottom = record.length("to_m")
+  recovered = record.length("recovered_m")
   hardness = read_reading(record, :hardness)
   fractures = read_reading(record, :fractures)
   copper = read_reading(record, :copper)
 
-  if bottom <= top { fail Problem.upside_down }
+  record.check_depths(top, bottom)
   if recovered > bottom - top { fail Problem.too_much_recovered }
   has_reading = hardness is not none or fractures is not none or copper is not none
   if recovered == 0 and has_reading { fail Problem.reading_without_core }
   Sample { top, bottom, recovered, hardness, fractures, copper }
 }
 
-pub fn read_length(record: Record, column: Str) -> Cm {
-  length = Meters.read(cell(record, column)) else fail Problem.bad_length(column)
-  Cm.of(length.units) else fail Problem.bad_length(column)
-}
-
 fn read_reading(record: Record, measure: Measure) -> Reading? {
-  text = cell(record, measure.name)
+  text = record.cell(measure.name)
   if text.is_empty() { return none }
 
   // Labs write codes such as -99 for "not measured", which mustn't get into an average.
@@ -404,11 +275,3 @@ fn read_reading(record: Record, measure: Measure) -> Reading? {
 
 // For a number with more places than a Reading has, as when a spreadsheet has divided by 3.
 fn read_rounded(text: Str) -> Millionths? { Millionths.from_float(try text.to_float(), :half_even) }
-
-fn cell(record: Record, column: Str) -> Str {
-  claim any at, text in record.cells { record.names.get(at) == column and result == text.trim() }
-
-  position =
-    record.names.find_where(name => name == column) else panic("the header has every column")
-  record.cells[position].trim()
-}

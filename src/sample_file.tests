@@ -1,9 +1,6 @@
 import ./helpers { header }
 
-fn problem_in(rows: Str) -> Problem? {
-  _ = parse(header + rows) catch Invalid(invalid) { return invalid.problem }
-  none
-}
+fn parse_rows(rows: Str) -> List<Sample> { parse(header + rows) }
 
 test "depths become centimeters, and a blank reading isn't a zero" {
   expect parse(header + "1.1,2.350,1.2,54.5,0,\n")
@@ -35,19 +32,19 @@ test "a spreadsheet's export is read" {
 
 test "a depth has to be in whole centimeters" {
   depth = each("1.005", "-1", "", "deep", "99999999999999999999")
-  expect problem_in("0,{depth},1,1,1,1") == :bad_length("to_m")
+  expect parse_rows("0,{depth},1,1,1,1") fails Unreadable { problem: :bad_length("to_m"), .. }
 }
 
 test "a lab's code isn't taken for a reading" {
   code = each("-99", "-0.0000001", "<0.01", "NaN", "inf", "n/a", "1e13", "1\u{fffd}")
-  expect problem_in("0,1,1,1,1,{code}") == :bad_reading(:copper)
+  expect parse_rows("0,1,1,1,1,{code}") fails Invalid { problem: :bad_reading(:copper), .. }
 }
 
 test "an impossible sample is refused" {
-  expect problem_in("1,1,0,,,") == :upside_down
-  expect problem_in("2,1,0,,,") == :upside_down
-  expect problem_in("0,1,1.01,1,1,1") == :too_much_recovered
-  expect problem_in("0,1,0,0,0,0") == :reading_without_core
+  expect parse_rows("1,1,0,,,") fails Unreadable { problem: :upside_down, .. }
+  expect parse_rows("2,1,0,,,") fails Unreadable { problem: :upside_down, .. }
+  expect parse_rows("0,1,1.01,1,1,1") fails Invalid { problem: :too_much_recovered, .. }
+  expect parse_rows("0,1,0,0,0,0") fails Invalid { problem: :reading_without_core, .. }
 }
 
 test "an overlap names both lines" {
@@ -66,19 +63,22 @@ test "a row from another hole is refused for that, whatever its numbers are" {
 }
 
 test "a file needs every column, and a sample" {
-  expect parse("from_m,to_m\n0,1\n") fails Invalid { problem: :no_column("recovered_m"), .. }
-  expect problem_in("") == :no_samples
+  expect parse("from_m,to_m\n0,1\n") fails Unreadable { problem: :no_column("recovered_m"), .. }
+  expect parse_rows("") fails Invalid { problem: :no_samples, .. }
 }
 
 test "a column that's needed can't be there twice" {
-  expect parse("Copper,{header}1,0,1,1,1,1,2") fails Invalid {
+  expect parse("Copper,{header}1,0,1,1,1,1,2") fails Unreadable {
     problem: :repeated_column("copper"),
     ..,
   }
 }
 
 test "a row has as many cells as the header, so a decimal comma can't move its readings" {
-  expect problem_in(each("0,1,1,40,7", "0,1,1,40,5,7,0.5")) == :wrong_cell_count
+  expect parse_rows(each("0,1,1,40,7", "0,1,1,40,5,7,0.5")) fails Unreadable {
+    problem: :wrong_cell_count,
+    ..,
+  }
 }
 
 test "a blank row is skipped, however many cells it has" {
@@ -96,7 +96,7 @@ test "a damaged file is read, or refused with its line first" (position: u8, byt
 
 test "a row that's repeated, or lies inside another, is an overlap" {
   rows = each("0,2,2,1,1,1\n0,2,2,1,1,1\n", "0,9,9,1,1,1\n3,4,1,1,1,1\n", "0,9,0,,,\n0,1,0,,,\n")
-  expect problem_in(rows) == :overlap(2)
+  expect parse_rows(rows) fails Invalid { problem: :overlap(2), .. }
 }
 
 test "a reading with more than six places goes to the nearest, and a tie to the even one" {
@@ -131,21 +131,21 @@ test "a note may have a line break, or the commas of a row, but not both" {
   line_break = each("\n", "\r\n", "\r")
   start = noted_header + "0,2,2,10,,,\"a,b,c,d,e,f,g\"\n2,4,2,30,,,\"a,b,c{line_break}"
   expect parse(start + `d,e,f,g"`) == parse(header + "0,2,2,10,,\n2,4,2,30,,")
-  expect parse(start + `d,e,f,g,h"`) fails Invalid { line: 3, problem: :hidden_row }
+  expect parse(start + `d,e,f,g,h"`) fails Unreadable { line: 3, problem: :hidden_row }
 }
 
 test "a cell that may hide a row is reported ahead of its row's other mistakes, except broken CSV" {
   start = "hole,{noted_header}A,0,2,2,10,,,\n"
   cells = each("B,2,4,2,10,,", "A,2,4,2,x,,", "A,1,4,2,10,,", "A,2,4", ",,,,,,")
   text = "{start}{cells},\"\nA,4,6,2,90,,,\""
-  expect parse(text) fails Invalid { line: 3, problem: :hidden_row }
-  expect parse(text + "x") fails Invalid { problem: :broken_csv(:text_after_quote), .. }
+  expect parse(text) fails Unreadable { line: 3, problem: :hidden_row }
+  expect parse(text + "x") fails Unreadable { problem: :broken_csv(:text_after_quote), .. }
 }
 
 test "a heading can't hide a row either" {
   headings = each(header.trim(), "from_m,to_m,a,b,c,d")
   text = "{headings},\"\n0,2,2,10,,,\"\n2,4,2,10,,,\n"
-  expect parse(text) fails Invalid { line: 1, problem: :hidden_row }
+  expect parse(text) fails Unreadable { line: 1, problem: :hidden_row }
 }
 
 test "a message counts the blank rows above the header" {
