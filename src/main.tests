@@ -186,7 +186,7 @@ test "no other columns change what's read" (extras: List<Extra>) {
   }
 
   Fs.files["core.csv"] = file
-  expect load(cli.read<Options>("rocklog")).hole.samples == [
+  expect read_hole(cli.read<Options>("rocklog")).hole.samples == [
     sample.Sample {
       top: 100,
       bottom: 300,
@@ -251,7 +251,7 @@ test "a file is refused for its hole names just when a column has two of them" (
 
   if first_clash(headings, rows) is some(message) { return check_refused(file, message) }
   Fs.files["core.csv"] = file
-  expect load(cli.read<Options>("rocklog")).hole.samples.size == rows.size
+  expect read_hole(cli.read<Options>("rocklog")).hole.samples.size == rows.size
 }
 
 test "a UTF-16 file is refused for its encoding" {
@@ -274,7 +274,7 @@ test "a byte order mark makes any file UTF-16, but only at its start" (rest: Lis
   Log.lines.clear()
   if could_hide_row(note, 7) { return check_refused(file, "line 1: {hidden_row}") }
   Fs.files["core.csv"] = file
-  expect load(cli.read<Options>("rocklog")) succeeds
+  expect read_hole(cli.read<Options>("rocklog")) succeeds
 }
 
 test "broken CSV is reported like any other mistake, with any advice" {
@@ -402,7 +402,7 @@ test "the printed, saved and on-screen logs have the zones that she saw and acce
   Env.arguments = ["core.csv", "-m", "0.01", "--out", "log.csv"]
 
   // She only knows the depths that the screen shows her. A refusal is kept as none.
-  var state = App.new(Review.new(load(cli.read<Options>("rocklog"))))
+  var state = App.new(Review.new(read_hole(cli.read<Options>("rocklog"))))
   var session = ui.Session.new(tall_window), decisions = List<Int?>()
   var screen = press("", edit session, edit state)
   for key in keys {
@@ -447,7 +447,7 @@ test "any allowed window has separate headings, the question and whole readings 
   hole = Model.new(drilling)
   Fs.files["core.csv"] = copy hole.file.bytes
   Env.arguments = ["core.csv", "-m", "0.01"]
-  var state = App.new(Review.new(load(cli.read<Options>("rocklog"))))
+  var state = App.new(Review.new(read_hole(cli.read<Options>("rocklog"))))
   window = (60 + each(0, 1, 2, 3, Int(extra_columns)), 16 + each(0, Int(extra_rows)))
   var session = ui.Session.new(window)
   screen = press("", edit session, edit state, window)
@@ -890,7 +890,7 @@ test "an interruption leaves a new log of exactly her boundaries, just if she ch
   free = names[taken.find(false) else 3]
   expect Log.lines == ["rocklog: the log so far is saved in {free}"]
   Env.arguments = ["core.csv", "-m", "1", "--resume", free]
-  again = begin(cli.read<Options>("rocklog")).review.zoning
+  again = opening_state(cli.read<Options>("rocklog")).review.zoning
   expect again.zones().map(zone => report.span_text(again.hole, zone)) == zones_of(boundaries)
 }
 
@@ -912,9 +912,9 @@ test "reviews that are interrupted at the same moment each keep their own log" {
   Env.arguments = ["core.csv", "--out", "zones.csv"]
   out = cli.read<Options>("rocklog").out else panic("--out is given")
   logs: List<Text> = ["first", "second", "third"]
-  notices = tasks.map(logs, 3, log => "{save_unfinished(out, log)}")
-  for at, notice in notices {
-    expect Fs.files[notice.trim_prefix("the log so far is saved in ")] == logs[at]
+  saves = tasks.map(logs, 3, log => save_unfinished(out, log))
+  for at, save in saves {
+    expect save is :unfinished(name) and Fs.files[name] == logs[at]
   }
 }
 
