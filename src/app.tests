@@ -1,38 +1,10 @@
-// Reviews as she sees them: keys go in, and the screen is read back.
-import extra/term_ui as ui
+// The cursor and the question about a depth, as she sees them.
 import ./core { Core }
-import ./helpers { core_from, hardness_rows, plain_lines }
+import ./desk { Desk, backspace, down, end_key, escape, up }
+import ./helpers { plain_lines, steps, thirty_layers, twelve, with_gap }
 import ./model { Drilling, Length, Model }
 import ./sample_file
-import ./view
 import ./zoning { Verdict, Zoning }
-
-const up = "\x1b[A"
-const down = "\x1b[B"
-const escape = "\x1b"
-const backspace = "\x7f"
-
-// `screen` has one space between words, and no bars or borders.
-type Desk { state: App, session: ui.Session, window: (Int, Int), screen: Text = "" }
-
-fn Desk.new(rows: Str, window: (Int, Int) = (80, 24), min_thickness: Size = 200) -> Desk {
-  Desk.open(Zoning.new(core_from(rows), min_thickness), window)
-}
-
-fn Desk.open(start: Zoning, window: (Int, Int)) -> Desk {
-  state = App.new(Review.new(start))
-  var desk = Desk { state, session: ui.Session.new(window), window }
-  desk.press("")
-  desk
-}
-
-fn twelve() -> Text {
-  hardness_rows([10, 10, 10, 10, 10, 10, 50, 50, 50, 50, 50, 50])
-}
-
-fn steps() -> Text {
-  hardness_rows([10, 10, 10, 10, 50, 50, 50, 50, 30, 30, 30, 30])
-}
 
 const too_thin = "That would make a zone thinner than 2.00 m."
 
@@ -47,29 +19,8 @@ fn Desk.zones(self) -> Text {
     .join(", ")
 }
 
-fn Desk.press(edit self, keys: Str) {
-  @session.send_keys(keys, uses_alt: false)
-  frame = @session.render((edit provider) => with ui.View = edit provider {
-    view.show(edit @state, @window)
-  })
-
-  @screen = plain_lines(frame.text()).join("\n")
-}
-
-// After these keys, the screen has each of the texts.
-fn Desk.check(edit self, keys: Str, texts: [Str]) {
-  @press(keys)
-  for text in texts { expect @screen.contains(text) }
-}
-
-fn Desk.check_no_change(edit self, keys: Str) {
-  (state, screen) = (@state, @screen)
-  @press(keys)
-  expect @screen == screen and @state == state and not @session.has_quit()
-}
-
 test "the cursor lands where samples meet, and never steps onto an end of the hole" {
-  var desk = Desk.new("100,103,3,10,,\n103,104,1,10,,\n108,112,4,50,,\n")
+  var desk = Desk.new(with_gap)
   desk.check("g{each("100", "103.5")}\r", ["Place a boundary at 103.00 m?"])
   desk.check_no_change(up)
   desk.check("g{each("103.51", "106")}\r", ["Place a boundary at 104.00 m?"])
@@ -79,7 +30,7 @@ test "the cursor lands where samples meet, and never steps onto an end of the ho
 }
 
 test "a wrong depth is left for her to correct" {
-  var desk = Desk.new("100,103,3,10,,\n103,104,1,10,,\n108,112,4,50,,\n", each((80, 24), (60, 16)))
+  var desk = Desk.new(with_gap, each((80, 24), (60, 16)))
   typed = each("99.99", "112.01", "103.005", "1.2.3", "9".repeat(30), "")
   advice = "Give a depth from 100.00 to 112.00 m, in whole centimeters."
   desk.check("g{typed}\r", [advice, "Go to depth (m): {typed}".trim()])
@@ -88,7 +39,7 @@ test "a wrong depth is left for her to correct" {
 }
 
 test "a pasted depth is dropped, and a typed one may begin with its point" {
-  var desk = Desk.new(twelve())
+  var desk = Desk.new(twelve)
   desk.check("g\x1b[200~7\x1b[201~.5", ["Go to depth (m): .5\n"])
   desk.check("\r", ["Place a boundary at 1.00 m? Strength 9.1%"])
 }
@@ -104,7 +55,7 @@ test "a narrow window has all of a deep hole's advice, and the end of a long ans
 }
 
 test "the question takes no other keys, and only leaving the cursor drops a shift" {
-  var desk = Desk.new(twelve())
+  var desk = Desk.new(twelve)
   desk.check(down, ["1 zone ", "Boundary at 7.00 m?"])
   desk.check_no_change("g9aqqu{escape}")
   desk.check("g99{backspace}\r", ["Place a boundary at 9.00 m?"])
@@ -113,16 +64,16 @@ test "the question takes no other keys, and only leaving the cursor drops a shif
 }
 
 test "Esc from the question leaves the log and its notice as they were" {
-  var desk = Desk.new(hardness_rows(List.filled_by(30, at => at)), each((80, 24), (60, 16)), 100)
+  var desk = Desk.new(thirty_layers, each((80, 24), (60, 16)), 100)
   desk.check("a".repeat(25) + "q" + down.repeat(20), ["Press q again"])
   before = desk.screen
-  desk.check("g{down}{up}{up}\x1b[Flq\r", ["Log so far", "Give a depth"])
+  desk.check("g{down}{up}{up}{end_key}lq\r", ["Log so far", "Give a depth"])
   desk.press(escape)
   expect desk.screen == before and desk.state.selected_zone == 20
 }
 
 test "the log leads back to the cursor, and Esc from there to the finished log" {
-  var desk = Desk.new(twelve())
+  var desk = Desk.new(twelve)
   desk.check("ag3\r", ["Place a boundary at 3.00 m? Strength <0.1%", "Average 3.00–6.00"])
   desk.check(each("l", "q"), ["Finished log"])
   desk.check(each("l", escape), ["Place a boundary at 3.00 m?"])
@@ -130,7 +81,7 @@ test "the log leads back to the cursor, and Esc from there to the finished log" 
 }
 
 test "the cursor zooms, undoes and finishes as a proposal does" {
-  var desk = Desk.new(twelve(), (60, 16))
+  var desk = Desk.new(twelve, (60, 16))
   desk.check("ag6\r", ["Accepted boundary at 6.00 m Strength 100.0%", "\n5.00–6.00"])
   desk.check("z", ["\n0.00–6.00"])
   desk.check(each("u", "lu"), ["Place a boundary at 6.00 m?", "6.00 m is no longer accepted."])
@@ -146,7 +97,7 @@ test "a hole of one sample has nowhere to go" {
 }
 
 test "she places a boundary of her own, and the proposals go on around it" {
-  var desk = Desk.new(twelve())
+  var desk = Desk.new(twelve)
   desk.check("g3\r", [
     "Place a boundary at 3.00 m? Strength 33.3%",
     "Average 0.00–3.00 100.0% 10.0",
@@ -162,18 +113,18 @@ test "she places a boundary of her own, and the proposals go on around it" {
 }
 
 test "a boundary may have no strength, or be beside a refusal" {
-  var desk = Desk.new(twelve())
+  var desk = Desk.new(twelve)
   (keys, zones) = each(("ag3\ra", "3 zones"), ("rg7\ra", "2 zones"))
   desk.check(keys, ["Accepted boundary", zones])
 }
 
 test "a refusal stays if a boundary there would make a zone too thin" {
-  var desk = Desk.new(twelve())
+  var desk = Desk.new(twelve)
   desk.check("rg7\rapa", ["Refused boundary at 6.00 m", too_thin, "2 zones"])
 }
 
 test "an early boundary is taken out without the later ones, and is proposed again" {
-  var desk = Desk.new(steps())
+  var desk = Desk.new(steps)
   desk.check("aa", ["Finished log"])
   desk.check("g4\rx", ["Took out 4.00 m.", "Place a boundary at 4.00 m?"])
   expect desk.zones() == "0.00–8.00 (30.0), 8.00–12.00 (30.0)"
@@ -185,7 +136,7 @@ test "an early boundary is taken out without the later ones, and is proposed aga
 }
 
 test "the cursor's sides pass a refusal, which can be replaced or taken out" {
-  var desk = Desk.new(twelve())
+  var desk = Desk.new(twelve)
   desk.check("rg6\r", ["Refused boundary at 6.00 m Strength 100.0%"])
   desk.check(down, ["Place a boundary at 7.00 m? Strength 71.4%", "Average 0.00–7.00 100.0% 15.7"])
   desk.press("pa")
@@ -195,7 +146,7 @@ test "the cursor's sides pass a refusal, which can be replaced or taken out" {
 }
 
 test "a refusal that was replaced only comes back by undo" {
-  var desk = Desk.new(twelve())
+  var desk = Desk.new(twelve)
   desk.press("rg6\rax")
   if each(true, false) {
     desk.check(escape, ["Boundary at 6.00 m? Strength 100.0%"])
@@ -205,7 +156,7 @@ test "a refusal that was replaced only comes back by undo" {
 }
 
 test "a boundary is carried as far as the minimum allows, and put down or put back" {
-  var desk = Desk.new(steps())
+  var desk = Desk.new(steps)
   desk.press("aag0\rn")
   before = desk.state.review
   moving = "Move 4.00 m to 6.00 m? Strength 33.3%"
@@ -224,7 +175,7 @@ test "a boundary is carried as far as the minimum allows, and put down or put ba
 }
 
 test "a boundary is carried past a refusal or onto it, and putting it where it was is no change" {
-  var desk = Desk.new(steps())
+  var desk = Desk.new(steps)
   beside_refusal = Map.of_pairs<Size, Verdict>([(3, :accepted), (4, :refused)])
   desk.press("rag8\rm{up.repeat(5)}a")
   expect desk.zones() == "0.00–3.00 (10.0), 3.00–12.00 (36.7)"
@@ -236,7 +187,7 @@ test "a boundary is carried past a refusal or onto it, and putting it where it w
 }
 
 test "however small the minimum, a boundary isn't carried onto another or onto an end" {
-  var desk = Desk.new(steps(), min_thickness: 1)
+  var desk = Desk.new(steps, min_thickness: 1)
   (from, key, to) = each((4, up, 1), (4, down, 7), (8, up, 5), (8, down, 11))
   desk.check("aag{from}\rm{key.repeat(6)}", [
     "Move {from}.00 m to {to}.00 m?",
@@ -245,58 +196,9 @@ test "however small the minimum, a boundary isn't carried onto another or onto a
 }
 
 test "a boundary that's being carried can be zoomed, and other keys do nothing" {
-  var desk = Desk.new(steps(), (60, 16))
+  var desk = Desk.new(steps, (60, 16))
   desk.check("aag4\rm{down}z", ["Move 4.00 m to 5.00 m?", "\n0.00–5.00"])
   for key in ["u", "x", "m", "r", "p", "n", "g", "l", "qq", "\r"] { desk.check_no_change(key) }
-}
-
-test "at 60 by 16 every page lists its keys, and a chart has its averages and nearest samples" {
-  var desk = Desk.new(twelve(), (60, 16))
-  (keys, help) = each(
-    ("", "a accept r refuse up shift down shift z zoom q finish\nl log g go u undo"),
-    ("g", "backspace erase enter go escape cancel"),
-    ("g\r", "backspace erase enter go escape cancel"),
-    (
-      "g6\r",
-      "a accept x take out m move up step down step p previous\n"
-        + "n next z zoom q finish l log g go u undo escape back",
-    ),
-    ("ag6\rm", "a put down up carry down carry z zoom escape put back"),
-    ("l", "up/down scroll l back escape back q finish g go u undo"),
-    ("a", "up/down scroll q finish g go u undo"),
-  )
-  desk.press(keys)
-  expect desk.screen.ends_with("\n{help}")
-  if not help.contains("scroll") {
-    desk.check("", [
-      " 6.00 m?", "Average 0.00–6.00", "\n5.00–6.00", "\n6.00–7.00", "Average 6.00–12.00",
-    ])
-  }
-}
-
-test "at any width each key is on the same line as its words, and the chart still has room" {
-  (keys, listed) = each(
-    ("", "a accept|r refuse|up shift|down shift|z zoom|q finish|l log|g go|u undo"),
-    ("g", "backspace erase|enter go|escape cancel"),
-    (
-      "g6\r",
-      "a accept|x take out|m move|up step|down step|p previous|n next|"
-        + "z zoom|q finish|l log|g go|u undo|escape back",
-    ),
-    ("ag6\rm", "a put down|up carry|down carry|z zoom|escape put back"),
-    ("l", "up/down scroll|l back|escape back|q finish|g go|u undo"),
-    ("a", "up/down scroll|q finish|g go|u undo"),
-  )
-  for width in 60..=130 {
-    var desk = Desk.new(twelve(), (width, 16))
-    desk.check(keys, listed.split('|').list())
-    expect desk.screen.replace("\n", " ").ends_with(listed.replace("|", " "))
-    if not listed.contains("scroll") {
-      desk.check("", [
-        " 6.00 m?", "Average 0.00–6.00", "\n5.00–6.00", "\n6.00–7.00", "Average 6.00–12.00",
-      ])
-    }
-  }
 }
 
 // A plain model of the cursor's keys, which works in depths and keeps a copy of the decisions from

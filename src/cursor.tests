@@ -1,8 +1,6 @@
-import ./helpers { core_from, hardness_rows }
+import ./helpers { core_from, hardness_rows, with_gap }
 
-fn with_gap() -> Core {
-  core_from("100,103,3,10,,\n103,104,1,10,,\n108,112,4,50,,\n")
-}
+fn gapped_hole() -> Core { core_from(with_gap) }
 
 test "a depth lands where the nearest two samples meet, or at the shallower of two such places" {
   (typed, edge) = each(
@@ -15,17 +13,17 @@ test "a depth lands where the nearest two samples meet, or at the shallower of t
     ("103.500", 1),
     ("0104.", 2),
   )
-  expect landing(with_gap(), typed) == edge
+  expect landing(gapped_hole(), typed) == edge
 }
 
 test "anything but whole centimeters in the hole lands nowhere" {
   typed = each("99.99", "112.01", "103.005", "1.2.3", "9".repeat(30), "", ".")
-  expect landing(with_gap(), typed) is none
+  expect landing(gapped_hole(), typed) is none
 }
 
 test "a step never reaches an end of the hole" {
-  expect next_edge(with_gap(), 2, :up) == 1 and next_edge(with_gap(), 2, :down) == 3
-  expect next_edge(with_gap(), 1, :up) is none and next_edge(with_gap(), 3, :down) is none
+  expect next_edge(gapped_hole(), 2, :up) == 1 and next_edge(gapped_hole(), 2, :down) == 3
+  expect next_edge(gapped_hole(), 1, :up) is none and next_edge(gapped_hole(), 3, :down) is none
 }
 
 test "a jump finds the nearest decision of either kind, other than the one that it starts on" {

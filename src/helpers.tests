@@ -4,6 +4,14 @@ import ./sample { Reading, Sample }
 import ./sample_file
 
 pub const header = "from_m,to_m,recovered_m,hardness,fractures,copper\n"
+pub const noted_header = header.trim() + ",note\n"
+
+// The rows of the holes that many tests use.
+pub const twelve = hardness_rows([10, 10, 10, 10, 10, 10, 50, 50, 50, 50, 50, 50])
+pub const steps = hardness_rows([10, 10, 10, 10, 50, 50, 50, 50, 30, 30, 30, 30])
+pub const three_rocks = hardness_rows([10, 10, 10, 10, 90, 90, 90, 90, 80, 80, 80, 80])
+pub const thirty_layers = hardness_rows(List.filled_by(30, at => at))
+pub const with_gap = "100,103,3,10,,\n103,104,1,10,,\n108,112,4,50,,\n"
 
 pub fn core_from(rows: Str) -> Core {
   Core.new(sample_file.parse(header + rows) catch e { panic("{e}") })

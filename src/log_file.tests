@@ -1,11 +1,10 @@
 import ./core { Core }
-import ./helpers { core_from, hardness_rows }
+import ./helpers { core_from, twelve, with_gap }
 import ./model { Drilling, Length, Model }
 import ./report
 import ./sample_file
 
 const heading = "from_m,to_m\n"
-const twelve = hardness_rows([5; 12])
 
 // The zones that come back, or why none do.
 fn outcome(log: Str, fresh: Zoning) -> Text {
@@ -68,7 +67,7 @@ test "the first line at fault is named, whatever is wrong with a later one" {
 }
 
 test "a boundary may be at either end of a gap, but not inside it or above the hole" {
-  fresh = Zoning.new(core_from("100,103,3,10,,\n103,104,1,10,,\n108,112,4,50,,\n"), 200)
+  fresh = Zoning.new(core_from(with_gap), 200)
   (rows, expected) = each(
     ("100,104\n104,108\n108,112", "100.00–104.00 104.00–108.00 108.00–112.00"),
     ("100,106\n106,112", "line 2: no sample begins or ends at 106.00 m"),

@@ -5,7 +5,10 @@ import system { FakeDisk, FakeEnv, FakeLog, FakeStdin, FakeStdout }
 import tasks
 import unix { FakeTerminal }
 import extra/tui
-import ./helpers { hardness_rows, header, plain_lines }
+import ./desk { Desk, ctrl_c, down, escape, up }
+import ./helpers {
+  hardness_rows, header, noted_header, plain_lines, steps, thirty_layers, twelve, with_gap,
+}
 import ./model { Drilling, Model }
 
 fn disk_with_core() -> FakeDisk {
@@ -25,8 +28,7 @@ with Env = FakeEnv { vars: Map(), arguments: ["core.csv"] },
 const second_zone =
   "   2    2.00  6.00      4.00         4.00  100.0      50.0          -       -\n"
 
-const twelve = header + hardness_rows([10, 10, 10, 10, 10, 10, 50, 50, 50, 50, 50, 50])
-const steps = header + hardness_rows([10, 10, 10, 10, 50, 50, 50, 50, 30, 30, 30, 30])
+fn write_samples(rows: Str) { Fs.files["core.csv"] = concat([header, rows]) }
 
 fn has_logged(text: Str) -> Bool { Log.lines.any(line => line.contains(text)) }
 
@@ -39,7 +41,7 @@ test "finishing puts the terminal back and prints the log" {
 
 test "finishing early keeps what she accepted, and leaves out the boundary that's still offered" {
   run_as_written()
-  Fs.files["core.csv"] = concat([header, hardness_rows([10, 10, 49, 49, 51, 51])])
+  write_samples(hardness_rows([10, 10, 49, 49, 51, 51]))
   Env.arguments = ["core.csv", "--out", "log.csv"]
   Stdin.after(1s, each("aqq", "alq"))
   expect main() == 0 and Stdout.out.contains(second_zone)
@@ -49,8 +51,8 @@ test "finishing early keeps what she accepted, and leaves out the boundary that'
 test "the minimum thickness is 2 m unless she chooses another" {
   run_as_written()
   rows = "0,1.99,1.99,10,,\n1.99,2,0.01,50,,\n2,2.01,0.01,50,,\n2.01,6,3.99,50,,\n"
-  Fs.files["core.csv"] = concat([header, rows])
-  Stdin.after(2s, "\x1b[A")
+  write_samples(rows)
+  Stdin.after(2s, up)
   Stdin.after(4s, "qq")
   (code, (first, after_up)) = tasks.all(() => main(), () => (screen_in(1s), screen_in(2s)))
   expect first.contains("Boundary at 2.00 m?") and after_up.contains("Boundary at 2.00 m?")
@@ -76,7 +78,7 @@ test "a hole that can't hold one zone is refused" {
 
 test "Ctrl-C isn't a success, but prints the log" {
   run_as_written()
-  Stdin.after(1s, "a\x03")
+  Stdin.after(1s, "a{ctrl_c}")
   expect main() == 130 and Stdout.out.contains(second_zone)
 }
 
@@ -90,7 +92,7 @@ test "SIGTERM puts the terminal back and prints the log" {
 }
 
 test "a mistake in the file is reported with its line" {
-  Fs.files["core.csv"] = concat([header, "0,5,6,1,1,1\n"])
+  write_samples("0,5,6,1,1,1\n")
   expect main() == 1 and has_logged("line 2: recovered_m is more than was drilled")
 }
 
@@ -256,7 +258,7 @@ test "a file is refused for its hole names just when a column has two of them" (
 
 test "a UTF-16 file is refused for its encoding" {
   is_big_endian = each(true, false)
-  text = "\u{feff}" + twelve.replace("\n", each("\n", "\r\n"))
+  text = "\u{feff}" + (header + twelve).replace("\n", each("\n", "\r\n"))
   var file = List<u8>()
   for char in text.chars {
     unit = u16(Int(char))
@@ -301,7 +303,7 @@ test "it says so if there's no terminal" {
 test "--out saves a finished log, but not one that was interrupted" {
   run_as_written()
   Env.arguments = ["core.csv", "--out", "log.csv"]
-  Stdin.after(1s, "a\x03")
+  Stdin.after(1s, "a{ctrl_c}")
   expect main() == 130 and not Fs.files.has("log.csv")
   Stdin.after(1s, "aq")
   expect main() == 0
@@ -328,7 +330,7 @@ test "a review only begins if its log can be saved, and finding that out leaves 
   folder = each("", "logs/", "missing/", "logs/missing/", "locked/", "core.csv/")
   name = each("log.csv", "log/", ".")
   Env.arguments = ["core.csv", "--out", "{folder}{name}"]
-  Stdin.after(1s, "\x03")
+  Stdin.after(1s, ctrl_c)
   can_save = (folder == "" or folder == "logs/") and name == "log.csv"
   expect main() == if can_save { 130 } else { 1 }
   expect Stdout.out.is_empty() != can_save and Fs.files.keys() == ["core.csv"]
@@ -342,47 +344,31 @@ test "a log that can't be saved is still printed" {
   expect main() == 1 and has_logged("can't save the log") and Stdout.out.contains(second_zone)
 }
 
-table Key | bytes: Str {
-  accept  | "a"
-  refuse  | "r"
-  undo    | "u"
-  up      | "\x1b[A"
-  down    | "\x1b[B"
-  zoom    | "z"
-  log     | "l"
+table Key    | bytes: Str {
+  accept     | "a"
+  refuse     | "r"
+  undo       | "u"
+  up_arrow   | up
+  down_arrow | down
+  zoom       | "z"
+  log        | "l"
 }
 
 type Keys = List<Key> where it.size <= 16
-
-const tall_window = (80, 40)
-
-fn press(
-  keys: Str,
-  edit session: ui.Session,
-  edit state: App,
-  window: (Int, Int) = tall_window,
-) -> List<Text> {
-  session.send_keys(keys)
-  frame = session.render((edit provider) => with ui.View = edit provider {
-    view.show(edit state, window)
-  })
-
-  plain_lines(frame.text())
-}
 
 fn centimeters(depth: Str) -> Int {
   depth.replace(".", "").to_int() else panic("it's not a depth")
 }
 
-fn depth_offered(screen: [Text]) -> Int? {
-  line = try screen.first_where(text => text.contains("Boundary at"))
+fn depth_offered(screen: Str) -> Int? {
+  line = try screen.lines().first_where(text => text.contains("Boundary at"))
   centimeters(line.words().list()[3])
 }
 
 // The chart's lines are what the model says, and its sides meet at the boundary.
-fn check_chart(screen: [Text], hole: Model, boundary: Int) {
+fn check_chart(screen: Str, hole: Model, boundary: Int) {
   var sides = List<(Int, Int)>()
-  for line in screen[1..] {
+  for line in screen.lines()[1..] {
     (top, some(rest)) = line.trim_prefix("Average ").cut_text("–") else continue
     (bottom, numbers) = rest.cut(' ')
     expect numbers == hole.chart_row(centimeters(top), centimeters(bottom))
@@ -402,18 +388,18 @@ test "the printed, saved and on-screen logs have the zones that she saw and acce
   Env.arguments = ["core.csv", "-m", "0.01", "--out", "log.csv"]
 
   // She only knows the depths that the screen shows her. A refusal is kept as none.
-  var state = App.new(Review.new(read_hole(cli.read<Options>("rocklog"))))
-  var session = ui.Session.new(tall_window), decisions = List<Int?>()
-  var screen = press("", edit session, edit state)
+  var desk = Desk.open(read_hole(cli.read<Options>("rocklog")), (80, 40))
+  var decisions = List<Int?>()
+  desk.press("")
   for key in keys {
-    if depth_offered(screen) is some(depth) {
-      check_chart(screen, hole, depth)
+    if depth_offered(desk.screen) is some(depth) {
+      check_chart(desk.screen, hole, depth)
       if key is :accept { decisions.push(depth) }
       if key is :refuse { decisions.push(none) }
     }
 
     if key is :undo { _ = decisions.pop() }
-    screen = press(key.bytes, edit session, edit state)
+    desk.press(key.bytes)
   }
 
   var shown = List<Text>(), saved = List<Text>(), below = List<Text>()
@@ -423,9 +409,9 @@ test "the printed, saved and on-screen logs have the zones that she saw and acce
     below += hole.lines_below("Zone {at + 1}", top, bottom)
   }
 
-  if depth_offered(screen) is not none { screen = press("q", edit session, edit state) }
+  if depth_offered(desk.screen) is not none { desk.press("q") }
   headings = "Zone From m To m Length m Recovered m % Hardness Fractures Copper"
-  expect screen.join("\n").contains("{headings}\n{shown.join("\n")}\n\n")
+  expect desk.screen.contains("{headings}\n{shown.join("\n")}\n\n")
 
   // The real program gets the same keys, all at once.
   Stdin.after(1s, keys.map(key => key.bytes).join("") + "qq")
@@ -447,18 +433,18 @@ test "any allowed window has separate headings, the question and whole readings 
   hole = Model.new(drilling)
   Fs.files["core.csv"] = copy hole.file.bytes
   Env.arguments = ["core.csv", "-m", "0.01"]
-  var state = App.new(Review.new(read_hole(cli.read<Options>("rocklog"))))
   window = (60 + each(0, 1, 2, 3, Int(extra_columns)), 16 + each(0, Int(extra_rows)))
-  var session = ui.Session.new(window)
-  screen = press("", edit session, edit state, window)
-  if not state.review.queue.is_empty() {
-    expect screen.has("Depth m Recov. Hardness Fractures Copper")
-    check_chart(screen, hole, depth_offered(screen) else panic("there's no question"))
-    expect screen.count(line => line.contains("–") and line[0].is_digit()) >= 2
+  var desk = Desk.open(read_hole(cli.read<Options>("rocklog")), window)
+  desk.press("")
+  if not desk.state.review.queue.is_empty() {
+    expect desk.screen.lines().has("Depth m Recov. Hardness Fractures Copper")
+    check_chart(desk.screen, hole, depth_offered(desk.screen) else panic("there's no question"))
+    expect desk.screen.lines().count(line => line.contains("–") and line[0].is_digit()) >= 2
   }
 
   // Nothing in the log is cut, and no heading runs into the next.
-  log = press("l", edit session, edit state, window)
+  desk.press("l")
+  log = desk.screen.lines()
   headings = log.first_where(line => line.contains("%")) else panic("there are no headings")
   whole = "Zone From m To m Length m Recovered m % Hardness Fractures Copper"
   for word in headings.words() { expect whole.words().has(word) }
@@ -496,10 +482,10 @@ fn resize_after(time: Duration, columns: Int, rows: Int) {
 
 test "a small window asks to be enlarged, and only Ctrl-C works there" {
   run_as_written()
-  Fs.files["core.csv"] = copy twelve.bytes
+  write_samples(twelve)
   (Terminal.columns, Terminal.rows) = each((80, 9), (80, 15), (59, 24))
-  Stdin.after(1s, "ar\x1b[Blqq")
-  Stdin.after(3s, "\x03")
+  Stdin.after(1s, "ar{down}lqq")
+  Stdin.after(3s, ctrl_c)
   expect tasks.all(() => main(), () => screen_in(2s)) == (130, "Enlarge the window to 60 by 16")
   expect printed_zones() == ["1 0.00 12.00 12.00 12.00 100.0 30.0 - -"]
 }
@@ -510,7 +496,7 @@ test "Ctrl-Z doesn't leave the screen from a small window, the question or a mov
   Terminal.rows = rows
   Stdin.after(500ms, keys)
   Stdin.after(2s, "\x1a")
-  Stdin.after(4s, "\x03")
+  Stdin.after(4s, ctrl_c)
   _ = tasks.all(
     () => main(),
     () => {
@@ -534,8 +520,8 @@ test "SIGTERM works in a small window too" {
 
 test "a shift is still there once the window is large enough again" {
   run_as_written()
-  Fs.files["core.csv"] = copy twelve.bytes
-  Stdin.after(1s, "\x1b[B")
+  write_samples(twelve)
+  Stdin.after(1s, down)
   resize_after(2s, 80, 9)
   Stdin.after(3s, "a")
   resize_after(4s, 60, 16)
@@ -556,15 +542,15 @@ test "a key that arrives between a resize and its signal decides nothing" {
   Terminal.after(1s, 80, after)
   Stdin.after(2s, "a")
   Signals.after(3s, :winch)
-  Stdin.after(4s, "\x03")
+  Stdin.after(4s, ctrl_c)
   expect main() == 130 and printed_zones().size == 1
 }
 
 test "the log comes back from a small window with the same zone highlighted" {
   run_as_written()
-  Fs.files["core.csv"] = concat([header, hardness_rows(List.filled_by(30, at => at))])
+  write_samples(thirty_layers)
   Env.arguments = ["core.csv", "-m", "1"]
-  Stdin.after(1s, "a".repeat(29) + "\x1b[B".repeat(20) + "\x1b[A".repeat(3))
+  Stdin.after(1s, "a".repeat(29) + down.repeat(20) + up.repeat(3))
   resize_after(3s, 80, 9)
   resize_after(4s, 80, 24)
   Stdin.after(6s, "q")
@@ -576,9 +562,8 @@ test "the log comes back from a small window with the same zone highlighted" {
 
 test "Ctrl-C prints a boundary that's being carried where it was, and works in the question too" {
   run_as_written()
-  Fs.files["core.csv"] =
-    concat([header, hardness_rows([10, 10, 10, 10, 50, 50, 50, 50, 30, 30, 30, 30])])
-  Stdin.after(1s, "aag0{each("\rnm\x1b[B\x1b[B\x1b[B", "")}\x03")
+  write_samples(steps)
+  Stdin.after(1s, "aag0{each("\rnm{down}{down}{down}", "")}{ctrl_c}")
   expect main() == 130
   expect printed_zones() == [
     "1 0.00 4.00 4.00 4.00 100.0 10.0 - -",
@@ -589,11 +574,11 @@ test "Ctrl-C prints a boundary that's being carried where it was, and works in t
 
 test "the cursor comes back from a small window, and a narrow log leaves out its lengths" {
   run_as_written()
-  Fs.files["core.csv"] = copy twelve.bytes
+  write_samples(twelve)
   (Terminal.columns, Terminal.rows) = (60, 16)
   Stdin.after(1s, "g7\r")
   resize_after(2s, 80, 9)
-  Stdin.after(3s, "ag\x1b")
+  Stdin.after(3s, "ag{escape}")
   resize_after(4s, 60, 16)
   Stdin.after(6s, "al")
   resize_after(8s, 80, 24)
@@ -612,7 +597,7 @@ test "the cursor comes back from a small window, and a narrow log leaves out its
 
 test "Esc isn't lost when the next key arrives with it" {
   run_as_written()
-  Stdin.after(1s, "g3\r\x1baq")
+  Stdin.after(1s, "g3\r{escape}aq")
   expect main() == 0 and Stdout.out.contains(second_zone)
 }
 
@@ -641,9 +626,9 @@ fn zones_in(screen: Str) -> Text {
 }
 
 test "a resumed log has nothing to undo, and is saved again as it was, but not over itself" {
-  _ = review_with(steps, "--out first.csv", ["aaq"])
+  _ = review_with(header + steps, "--out first.csv", ["aaq"])
   first = copy Fs.files["first.csv"]
-  screens = review_with(steps, "--resume first.csv --out second.csv", ["u", "q"])
+  screens = review_with(header + steps, "--resume first.csv --out second.csv", ["u", "q"])
   expect screens[0].contains("Finished log") and screens[0].contains("\nResumed with 3 zones.\n")
   expect screens[1].contains("There's nothing to undo.") and Fs.files["second.csv"] == first
 
@@ -652,9 +637,14 @@ test "a resumed log has nothing to undo, and is saved again as it was, but not o
 }
 
 test "resumed boundaries get today's averages and proposals, and can be moved and taken out" {
-  _ = review_with(steps, "--out first.csv", ["aaq"])
-  screens =
-    review_with(twelve, "--resume first.csv", ["l", "g4\rm\x1b[B\x1b[Banxl", "uul", "u", "q"])
+  _ = review_with(header + steps, "--out first.csv", ["aaq"])
+  screens = review_with(header + twelve, "--resume first.csv", [
+    "l",
+    "g4\rm{down}{down}anxl",
+    "uul",
+    "u",
+    "q",
+  ])
   expect screens[0].contains("Boundary at 6.00 m? Strength 33.3%")
   three = "0.00–4.00 (10.0), 4.00–8.00 (30.0), 8.00–12.00 (50.0)"
   expect screens[1..].map(screen => zones_in(screen))
@@ -669,23 +659,22 @@ test "in a deepened hole the last zone grows, and is searched again" {
     concat(["note,TO_M,From_M\noxide,4.0,0\n\n\"hard, grey\",8,4.00\n"]),
     concat(["from_m,to_m,note\n0,4,vein at 45", degree_sign, "\n4,8,\n"]),
   )
-  screens = review_with(steps, "--resume log.csv", ["l", "q"])
+  screens = review_with(header + steps, "--resume log.csv", ["l", "q"])
   expect screens[0].contains("Resumed with 2 zones.")
   expect screens[0].contains("Boundary at 8.00 m? Strength 25.0%")
   expect zones_in(screens[1]) == "0.00–4.00 (10.0), 4.00–12.00 (40.0)"
 }
 
 test "a depth that was refused is proposed again after resuming" {
-  _ = review_with(twelve, "--out refused.csv", ["rq"])
-  opening = review_with(twelve, "--resume refused.csv", ["qq"])[0]
+  _ = review_with(header + twelve, "--out refused.csv", ["rq"])
+  opening = review_with(header + twelve, "--resume refused.csv", ["qq"])[0]
   expect opening.contains("Resumed with 1 zone.")
   expect opening.contains("Boundary at 6.00 m? Strength 100.0%")
 }
 
 test "a gap between rows can be a resumed zone" {
   Fs.files["log.csv"] = concat(["from_m,to_m\n100,104\n104,108\n108,112\n"])
-  samples = header + "100,103,3,10,,\n103,104,1,10,,\n108,112,4,50,,\n"
-  _ = review_with(samples, "--resume log.csv", ["q"])
+  _ = review_with(header + with_gap, "--resume log.csv", ["q"])
   expect printed_zones().size == 3 and printed_zones()[1] == "2 104.00 108.00 4.00 0.00 0.0 - - -"
 }
 
@@ -700,21 +689,22 @@ test "a log that can't be used is refused before the review, but after any mista
     (none, `"log.csv": no such file or folder`),
   )
   if log is some(contents) { Fs.files["log.csv"] = contents }
-  Fs.files["core.csv"] = copy twelve.bytes
+  write_samples(twelve)
   Env.arguments = ["core.csv", "--resume", "log.csv", "--out", "new.csv"]
   Stdin.after(1s, "qq")
   expect main() == 1 and Log.lines == ["rocklog: --resume: {message}"]
 
-  Fs.files["core.csv"] = twelve.replace("\n1,2,1,10", "\n1,2,1,x").into_bytes()
+  write_samples(twelve.replace("\n1,2,1,10", "\n1,2,1,x"))
   expect main() == 1 and Log.lines[1].starts_with("rocklog: line 3: ")
   expect Stdout.out.is_empty() and not Fs.files.has("new.csv")
 }
 
 test "a log that was made with a smaller minimum needs that minimum again" {
-  _ = review_with(twelve, "-m 1 --out log.csv", ["g1\raqq"])
+  _ = review_with(header + twelve, "-m 1 --out log.csv", ["g1\raqq"])
   Env.arguments = ["core.csv", "--resume", "log.csv"]
   expect main() == 1 and has_logged("rocklog: --resume: line 2: this zone would be 1.00 m thick")
-  expect review_with(twelve, "-m 1 --resume log.csv", ["qq"])[0].contains("Resumed with 2 zones.")
+  expect review_with(header + twelve, "-m 1 --resume log.csv", ["qq"])[0]
+    .contains("Resumed with 2 zones.")
 }
 
 type Depths = List<u16> where it.size <= 4
@@ -737,7 +727,6 @@ test "any log is saved again byte for byte, if she makes no change or undoes the
   expect Fs.files["second.csv"] == Fs.files["first.csv"]
 }
 
-const noted_header = header.trim() + ",note\n"
 const hidden_row = "a quoted cell runs over several lines, and may hide a row"
 
 test "ditto marks can't hide a sample" {
@@ -751,7 +740,7 @@ test "ditto marks can't hide a sample" {
 
 test "ditto marks can't hide a resumed boundary" {
   run_as_written()
-  Fs.files["core.csv"] = copy twelve.bytes
+  write_samples(twelve)
   Fs.files["log.csv"] = concat(["from_m,to_m,note\n0,4,oxide\n4,8,\"\n8,12,\"\n"])
   Env.arguments = ["core.csv", "--resume", "log.csv"]
   Stdin.after(1s, "qq")
@@ -764,7 +753,8 @@ test "blank rows above a header are skipped, in the samples and in a log" {
   expect printed_zones() == ["1 0.00 2.00 2.00 2.00 100.0 1.0 - -"]
 
   Fs.files["log.csv"] = concat([blanks, "from_m,to_m\n0,6\n6,12\n"])
-  expect review_with(twelve, "--resume log.csv", ["q"])[0].contains("Resumed with 2 zones.")
+  expect review_with(header + twelve, "--resume log.csv", ["q"])[0]
+    .contains("Resumed with 2 zones.")
 }
 
 test "one meter's assay doesn't pass for a whole zone's grade" {
@@ -804,7 +794,7 @@ fn interrupt_after(keys: Str, options: Str, how: Interruption = :ctrl_c) {
   Env.arguments = "core.csv {options}".words().map(word => copy word)
   Stdin.after(1s, keys)
   match how {
-    :ctrl_c => Stdin.after(2s, "\x03")
+    :ctrl_c => Stdin.after(2s, ctrl_c)
     :lost_terminal => Stdin.stays_open = false
     :signal => Signals.after(2s, :term)
   }
@@ -818,7 +808,7 @@ fn saved_zones(name: Str) -> List<Text> {
 }
 
 test "each interrupted review is saved under a name of its own, and can be resumed" {
-  Fs.files["core.csv"] = copy twelve.bytes
+  write_samples(twelve)
   interrupt_after("a", "--out zones.csv")
   expect Log.lines == ["rocklog: the log so far is saved in zones.csv.unfinished"]
   expect printed_zones().size == 2
@@ -829,17 +819,17 @@ test "each interrupted review is saved under a name of its own, and can be resum
   expect saved_zones("zones.csv.unfinished{each(2, 3)}") == ["0.00–4.00", "4.00–12.00"]
   expect Signals.exit_signal == :term and not Fs.files.has("zones.csv")
 
-  opening = review_with(twelve, "--resume zones.csv.unfinished --out zones.csv", ["q"])[0]
+  opening = review_with(header + twelve, "--resume zones.csv.unfinished --out zones.csv", ["q"])[0]
   expect opening.contains("Resumed with 2 zones.")
   expect Fs.files["zones.csv"] == first and Fs.files["zones.csv.unfinished"] == first
 }
 
 test "an interruption makes no file if the boundaries are as they began, or there's no --out" {
-  Fs.files["core.csv"] = copy twelve.bytes
+  write_samples(twelve)
   Fs.files["log.csv"] = concat(["from_m,to_m\n0,4\n4,12\n"])
   resuming = "--resume log.csv --out zones.csv"
   for keys in ["", "r", "au"] { interrupt_after(keys, "--out zones.csv") }
-  for keys in ["", "g4\rm\x1b[B", "g4\rxa"] { interrupt_after(keys, resuming) }
+  for keys in ["", "g4\rm{down}", "g4\rxa"] { interrupt_after(keys, resuming) }
   interrupt_after("a", "")
   expect Fs.files.keys() == ["core.csv", "log.csv"] and Log.lines.is_empty()
 
@@ -852,7 +842,7 @@ test "an interruption makes no file if the boundaries are as they began, or ther
 table Deed | keys: Str {
   place    | "a"
   take_out | "x"
-  move     | "m\x1b[Ba"
+  move     | "m{down}a"
 }
 
 type Inside = Int where 1 <= it <= 4
@@ -919,7 +909,7 @@ test "reviews that are interrupted at the same moment each keep their own log" {
 }
 
 test "a short hole is reported before a mistake in the log, and that before a taken --out" {
-  Fs.files["core.csv"] = copy twelve.bytes
+  write_samples(twelve)
   Fs.files["log.csv"] = concat(["from_m,to_m\n0,6\n6,15\n"])
   (minimum, message) = each(
     ("", "--resume: line 3: no sample begins or ends at 15.00 m"),
@@ -930,7 +920,7 @@ test "a short hole is reported before a mistake in the log, and that before a ta
 }
 
 test "another hole's log is resumed if its depths fit" {
-  rows = twelve.lines()[1..].map(row => "A,{row}\n")
+  rows = twelve.lines().map(row => "A,{row}\n")
   Fs.files["log.csv"] = concat(["hole_id,from_m,to_m\nB,0,4\nB,4,12\n"])
   opening = review_with("hole_id,{header}{rows.join("")}", "--resume log.csv", ["qq"])[0]
   expect opening.contains("Resumed with 2 zones.")
@@ -943,7 +933,7 @@ test "a row that's short of cells can still pass for part of a note" {
 }
 
 test "a folder or a dangling link counts as a taken name for an unfinished log" {
-  Fs.files["core.csv"] = copy twelve.bytes
+  write_samples(twelve)
   io.make_folders("zones.csv.unfinished")
   file_details.make_symlink("gone.csv", "zones.csv.unfinished2")
   interrupt_after("a", "--out zones.csv")
@@ -953,11 +943,11 @@ test "a folder or a dangling link counts as a taken name for an unfinished log" 
 
 test "Ctrl-C in a small window prints and saves the whole log, with its cautions" {
   run_as_written()
-  Fs.files["core.csv"] = twelve.replace("\n0,1,1,10,,", "\n0,1,1,10,,5").into_bytes()
+  write_samples(twelve.replace("0,1,1,10,,", "0,1,1,10,,5"))
   Env.arguments = ["core.csv", "--out", "zones.csv"]
   Stdin.after(1s, "a")
   resize_after(2s, 80, 9)
-  Stdin.after(3s, "u\x03")
+  Stdin.after(3s, "u{ctrl_c}")
   expect main() == 130 and printed_zones().size == 2
   expect printed_below_table() == [
     "Zone 1: the copper average rests on only 1.00 of 6.00 m.",

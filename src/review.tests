@@ -1,10 +1,8 @@
-import ./helpers { PieceLength, Pieces, core_from, core_of, hardness_rows }
+import ./helpers { PieceLength, Pieces, core_from, core_of, hardness_rows, three_rocks }
 import ./zoning { Verdict }
 
-const three_rocks = [10, 10, 10, 10, 90, 90, 90, 90, 80, 80, 80, 80]
-
-fn review_of(hardness: [Int], min_thickness: Cm = 200) -> Review {
-  Review.new(Zoning.new(core_from(hardness_rows(hardness)), min_thickness))
+fn review_of(rows: Str, min_thickness: Cm = 200) -> Review {
+  Review.new(Zoning.new(core_from(rows), min_thickness))
 }
 
 fn Review.edges(self) -> List<Size> { @queue.map(proposal => proposal.edge) }
@@ -21,7 +19,7 @@ test "accepting the strongest brings up the next, until the zones are uniform" {
 
 test "the queue has the strongest first, and then the shallowest" {
   (last, expected) = each((95, [6, 2]), (92, [2, 6]))
-  var review = review_of([10, 10, 12, 12, 90, 90, last, last])
+  var review = review_of(hardness_rows([10, 10, 12, 12, 90, 90, last, last]))
   review.accept()
   expect review.edges() == expected
 }

@@ -1,4 +1,4 @@
-import ./helpers { header }
+import ./helpers { header, noted_header }
 
 fn parse_rows(rows: Str) -> List<Sample> { parse(header + rows) }
 
@@ -124,8 +124,6 @@ test message_for {
   header + "0,1,0,,,0"          => "line 2: no core was recovered, so the readings must be blank"
   header + "1,3,0,,,\n0,2,0,,," => "line 2: this sample overlaps the one on line 3"
 }
-
-const noted_header = header.trim() + ",note\n"
 
 test "a note may have a line break, or the commas of a row, but not both" {
   line_break = each("\n", "\r\n", "\r")

@@ -1,29 +1,11 @@
-// A Session runs the view with no terminal.
-import ./helpers { Pieces, core_from, core_of, hardness_rows, plain_lines }
-
-const up = "\x1b[A"
-const down = "\x1b[B"
-
-fn three_rocks() -> App {
-  rows = hardness_rows([10, 10, 10, 10, 90, 90, 90, 90, 80, 80, 80, 80])
-  App.new(Review.new(Zoning.new(core_from(rows), 200)))
-}
-
-fn thirty_layers() -> App {
-  rows = hardness_rows(List.filled_by(30, at => at))
-  App.new(Review.new(Zoning.new(core_from(rows), 100)))
-}
-
-fn render(edit session: ui.Session, edit state: App, window: (Int, Int) = (80, 24)) -> Text {
-  session
-    .render((edit provider) => with ui.View = edit provider { show(edit state, window) })
-    .text()
-}
+// The proposals, the log and the layout, as she sees them.
+import ./desk { Desk, down, end_key, escape, up }
+import ./helpers { Pieces, core_of, thirty_layers, three_rocks, twelve }
 
 fn screen_after(keys: Str) -> Text {
-  var state = three_rocks(), session = ui.Session.new((80, 24))
-  session.send_keys(keys)
-  render(edit session, edit state)
+  var desk = Desk.new(three_rocks)
+  desk.press(keys)
+  desk.drawn
 }
 
 test "accepting or refusing brings up the next strongest" {
@@ -49,12 +31,10 @@ test "a shift stops at a refusal, and refusing a shifted boundary names where it
 }
 
 test "a log that's longer than the screen scrolls to its last zone, and survives an undo there" {
-  var state = thirty_layers(), session = ui.Session.new((80, 24))
-  session.send_keys("a".repeat(29) + down.repeat(29))
-  screen = render(edit session, edit state)
-  expect screen.words().list().join(" ").contains("30 29.00 30.00 1.00 1.00 100.0 29.0 - -")
-  session.send_keys("ul")
-  expect render(edit session, edit state).contains("29 zones") and state.selected_zone == 28
+  var desk = Desk.new(thirty_layers, min_thickness: 100)
+  desk.check("a".repeat(29) + down.repeat(29), ["30 29.00 30.00 1.00 1.00 100.0 29.0 - -"])
+  desk.check("ul", ["29 zones"])
+  expect desk.state.selected_zone == 28
 }
 
 test "the other proposals are listed" {
@@ -80,12 +60,40 @@ test "nothing is decided while the log hides the proposal" {
 }
 
 test "finishing early takes a second q" {
-  var state = three_rocks(), session = ui.Session.new((80, 24))
-  session.send_keys("q")
-  expect render(edit session, edit state).contains("Press q again") and not session.has_quit()
-  session.send_keys("q")
-  _ = render(edit session, edit state)
-  expect session.has_quit()
+  var desk = Desk.new(three_rocks)
+  desk.check("q", ["Press q again"])
+  expect not desk.session.has_quit()
+  desk.press("q")
+  expect desk.session.has_quit()
+}
+
+test "at any width each key is on the same line as its words, and the chart still has room" {
+  // The line breaks are those at 60 columns.
+  (keys, listed) = each(
+    ("", "a accept|r refuse|up shift|down shift|z zoom|q finish\nl log|g go|u undo"),
+    ("g", "backspace erase|enter go|escape cancel"),
+    ("g\r", "backspace erase|enter go|escape cancel"),
+    (
+      "g6\r",
+      "a accept|x take out|m move|up step|down step|p previous\n"
+        + "n next|z zoom|q finish|l log|g go|u undo|escape back",
+    ),
+    ("ag6\rm", "a put down|up carry|down carry|z zoom|escape put back"),
+    ("l", "up/down scroll|l back|escape back|q finish|g go|u undo"),
+    ("a", "up/down scroll|q finish|g go|u undo"),
+  )
+  entries = listed.lines().flat_map(line => line.split('|').list())
+  for width in 60..=130 {
+    var desk = Desk.new(twelve, (width, 16))
+    desk.check(keys, entries)
+    expect desk.screen.replace("\n", " ").ends_with(entries.join(" "))
+    if width == 60 { expect desk.screen.ends_with("\n{listed.replace("|", " ")}") }
+    if not listed.contains("scroll") {
+      desk.check("", [
+        " 6.00 m?", "Average 0.00–6.00", "\n5.00–6.00", "\n6.00–7.00", "Average 6.00–12.00",
+      ])
+    }
+  }
 }
 
 test "any core can be drawn at any size, after any keys" (
@@ -94,14 +102,12 @@ test "any core can be drawn at any size, after any keys" (
   rows: u8,
   choices: List<u8>,
 ) {
-  var state = App.new(Review.new(Zoning.new(core_of(pieces), 1)))
-  window = (Int(columns), Int(rows))
-  var session = ui.Session.new(window)
-  _ = render(edit session, edit state, window)
+  var desk = Desk.open(Zoning.new(core_of(pieces), 1), (Int(columns), Int(rows)))
+  desk.press("")
   for choice in choices.first_items(20) {
-    events = session.active_events()
-    session.send_event(events[choice % events.size])
-    _ = render(edit session, edit state, window)
+    events = desk.session.active_events()
+    desk.session.send_event(events[choice % events.size])
+    desk.press("")
   }
 }
 
@@ -111,8 +117,8 @@ table Key    | bytes: Str {
   undo       | "u"
   up_arrow   | up
   down_arrow | down
-  end        | "\x1b[F"
-  escape     | "\x1b"
+  end        | end_key
+  escape     | escape
   zoom       | "z"
   log        | "l"
   finish     | "q"
@@ -137,40 +143,42 @@ data Spell { window: Window, keys: Keys }
 type Keys = List<Key> where it.size <= 5
 type Spells = List<Spell> where it.size <= 8
 
+fn Desk.spend(edit self, spell: Spell) {
+  @resize(spell.window.size)
+  for key in spell.keys { @session.send_keys(key.bytes, uses_alt: false) }
+  @press("")
+}
+
 test "a review goes as if the window had never been too small, and no key had been pressed there" (
   accepted: u8,
   spells: Spells,
 ) {
-  var state = thirty_layers()
-  for _ in 0..accepted % 30 { state.accept() }
-  var session = ui.Session.new((80, 24))
-  var undisturbed = copy state, undisturbed_session = ui.Session.new((80, 24))
+  var desk = Desk.new(thirty_layers, min_thickness: 100)
+  var undisturbed = Desk.new(thirty_layers, min_thickness: 100)
+  for _ in 0..accepted % 30 { desk.state.accept() }
+  undisturbed.state = desk.state
   for spell in spells + [Spell { window: :usual, keys: [] }] {
-    screen = spend(spell, edit session, edit state)
+    desk.spend(spell)
     if spell.window.request is some(request) {
-      expect screen.trim_end() == request
+      expect desk.drawn.trim_end() == request
     } else {
-      expect screen == spend(spell, edit undisturbed_session, edit undisturbed)
+      undisturbed.spend(spell)
+      expect desk.drawn == undisturbed.drawn
     }
 
-    expect state == undisturbed and session.has_quit() == undisturbed_session.has_quit()
-    if session.has_quit() { return }
+    expect desk.state == undisturbed.state
+    expect desk.session.has_quit() == undisturbed.session.has_quit()
+    if desk.session.has_quit() { return }
   }
 }
 
-fn spend(spell: Spell, edit session: ui.Session, edit state: App) -> Text {
-  session.resize(spell.window.size)
-  for key in spell.keys { session.send_keys(key.bytes, uses_alt: false) }
-  render(edit session, edit state, spell.window.size)
-}
-
 test "a log stays where she scrolled it while the window is too small" {
-  var state = thirty_layers(), session = ui.Session.new((80, 24))
-  session.send_keys(each("a".repeat(29), "a".repeat(25) + "l") + down.repeat(20) + up.repeat(3))
-  before = render(edit session, edit state)
-  _ = spend(Spell { window: each(:narrow, :short, :tiny), keys: [:end] }, edit session, edit state)
-  expect spend(Spell { window: :usual, keys: [] }, edit session, edit state) == before
-  expect state.selected_zone == 17
+  var desk = Desk.new(thirty_layers, min_thickness: 100)
+  desk.press(each("a".repeat(29), "a".repeat(25) + "l") + down.repeat(20) + up.repeat(3))
+  before = desk.drawn
+  desk.spend(Spell { window: each(:narrow, :short, :tiny), keys: [:end] })
+  desk.spend(Spell { window: :usual, keys: [] })
+  expect desk.drawn == before and desk.state.selected_zone == 17
 }
 
 test "at any width, a row of the chart has all three readings in full, or ends in an ellipsis" {
@@ -180,12 +188,9 @@ test "at any width, a row of the chart has all three readings in full, or ends i
     "{1000 + at},{1001 + at},1,{hardness},{fractures},1.25\n"
   })
 
-  var state = App.new(Review.new(Zoning.new(core_from(rows.join("")), 200)))
-  window = (each(60..=130), 16)
-  var session = ui.Session.new(window)
-  session.send_keys(each("", "z", "g1004\r", "g1004\rz"))
-  lines = plain_lines(render(edit session, edit state, window))
-  charted = lines[1..].filter(line => line.contains("–"))
+  var desk = Desk.new(rows.join(""), (each(60..=130), 16))
+  desk.press(each("", "z", "g1004\r", "g1004\rz"))
+  charted = desk.screen.lines()[1..].filter(line => line.contains("–"))
   expect charted.size >= 4
   for line in charted {
     expect line.ends_with(" {fractures}.0 1.250") or line.ends_with("…")
