@@ -12,10 +12,14 @@ fn outcome(log: Str, fresh: Zoning) -> Text {
   resumed.zones().map(zone => report.span_text(resumed.hole, zone)).join(" ")
 }
 
-fn file_in_twelve(log: Str) -> Text { outcome(log, Zoning.new(core_from(twelve), 200)) }
+pub fn file_in_twelve(log: Str) -> Text { outcome(log, Zoning.new(core_from(twelve), 200)) }
 
 // The rows are separated by spaces.
 fn in_twelve(rows: Str) -> Text { file_in_twelve(heading + rows.replace(" ", "\n")) }
+
+// A depth of a log, which is where a sample begins or ends, unless it's a centimeter deeper.
+data Pick { place: u8, slip: u8 }
+type Picks = List<Pick> where 2 <= it.size <= 6
 
 test "a log's top and bottom aren't boundaries, so its first and last zones grow" {
   expect in_twelve(each("0,4 4,12", "0,4 4,8", "2,4 4,8", "3,4 4,5")) == "0.00–4.00 4.00–12.00"
@@ -76,10 +80,6 @@ test "a boundary may be at either end of a gap, but not inside it or above the h
   expect outcome(heading + rows, fresh) == expected
 }
 
-// A depth of a log, which is where a sample begins or ends, unless it's a centimeter deeper.
-data Pick { place: u8, slip: u8 }
-type Picks = List<Pick> where 2 <= it.size <= 6
-
 test "a log's boundaries all come back exactly, or it's refused at its first faulty line" (
   drilling: Drilling,
   min_thickness: Length,
@@ -107,84 +107,4 @@ test "a log's boundaries all come back exactly, or it's refused at its first fau
   } else {
     expect outcome(log, fresh) == zones.join(" ")
   }
-}
-
-// What she might type in a column of notes.
-table Note | text: Str {
-  blank    | ""
-  ditto    | `"`
-  word     | "shale"
-  commas   | `"a,b,c,d,e,f,g,h,i"`
-  lines    | "\"hard,\ngrey\""
-  unclosed | `"soft`
-  inches   | `vein of 2"`
-}
-
-// Each row has two columns of notes.
-type Notes = List<[Note; 2]> where 1 <= it.size <= 4
-
-test "whatever her notes are, every row that she typed is read, or the file is refused" (
-  notes: Notes,
-  positions: [u8; 2],
-) {
-  ending = each("\n", "\r\n")
-  var file = ""
-  headings: Notes = [[:word, :word]]
-  for at, pair in headings + notes {
-    row: Text = if at == 0 { helpers.header.trim() } else { "{2 * at - 2},{2 * at},2,10,," }
-    var cells = row.split(',').map(cell => copy cell)
-    for column, note in pair {
-      cells.insert(positions[column] % (cells.size + 1), note.text)
-    }
-
-    file.add(cells.join(",") + ending)
-  }
-
-  // The same file serves as samples and as a log. Only a stray quote may get it refused.
-  has_stray_quote = notes.any(pair => pair.any(note => note is :ditto | :unclosed | :inches))
-  fresh = Zoning.new(core_from(twelve), 200)
-  is_log = each(false, true)
-  rows_read = {
-    if is_log {
-      resume(file, fresh).zones().size
-    } else {
-      sample_file.parse(file).count(one => one.recovered > 0)
-    }
-  } catch _ {
-    expect has_stray_quote
-    return
-  }
-
-  expect rows_read == notes.size
-}
-
-table Blank | text: Str {
-  empty     | ""
-  space     | " "
-  commas    | ",,,,,"
-  wide      | ", ,\t,,,,,,"
-  quoted    | "\"\",\" \n\""
-}
-
-fn samples_outcome(file: Str) -> Text {
-  samples = sample_file.parse(file) catch e { return "{e}" }
-  "{samples.map(one => (one.top, one.bottom))}"
-}
-
-test "a blank row anywhere in the samples or a log acts just as empty lines would" (
-  blanks: List<(u8, Blank)>,
-) {
-  first = each(helpers.header.trim(), "from_m")
-  last = each("4,8,4,1,,", "4,x,4,1,,", "3,8,4,1,,", "4,8")
-  var with_blanks: List<Text> = [first, "0,4,4,1,,", last]
-  var with_empty_lines = copy with_blanks
-  for (position, blank) in blanks {
-    at = position % (with_blanks.size + 1)
-    with_blanks.insert(at, blank.text)
-    with_empty_lines.insert(at, "\n".repeat(blank.text.count("\n")))
-  }
-
-  (file, plain) = (with_blanks.join("\n"), with_empty_lines.join("\n"))
-  expect samples_outcome(file) == samples_outcome(plain)
-  expect file_in_twelve(file) == file_in_twelve(plain)
 }

@@ -1,6 +1,11 @@
-import ./helpers { header, noted_header }
+import ./helpers { header }
 
-fn parse_rows(rows: Str) -> List<Sample> { parse(header + rows) }
+pub fn parse_rows(rows: Str) -> List<Sample> { parse(header + rows) }
+
+pub fn message_for(text: Str) -> Text {
+  _ = parse(text) catch e { return "{e}" }
+  "it was read"
+}
 
 test "depths become centimeters, and a blank reading isn't a zero" {
   expect parse(header + "1.1,2.350,1.2,54.5,0,\n")
@@ -30,9 +35,15 @@ test "a spreadsheet's export is read" {
   ]
 }
 
-test "a depth has to be in whole centimeters" {
-  depth = each("1.005", "-1", "", "deep", "99999999999999999999")
-  expect parse_rows("0,{depth},1,1,1,1") fails Unreadable { problem: :bad_length("to_m"), .. }
+test "a reading with more than six places goes to the nearest, and a tie to the even one" {
+  (written, millionths) = each(
+    ("0.1234564", 123_456),
+    ("0.1234566", 123_457),
+    ("0.0000025", 2),
+    ("0.0000035", 4),
+    ("9.9999999", 10_000_000),
+  )
+  expect parse(header + "0,1,1,,,{written}\n")[0].copper?.units == millionths
 }
 
 test "a lab's code isn't taken for a reading" {
@@ -54,6 +65,11 @@ test "an overlap names both lines" {
   }
 }
 
+test "a row that's repeated, or lies inside another, is an overlap" {
+  rows = each("0,2,2,1,1,1\n0,2,2,1,1,1\n", "0,9,9,1,1,1\n3,4,1,1,1,1\n", "0,9,0,,,\n0,1,0,,,\n")
+  expect parse_rows(rows) fails Invalid { problem: :overlap(2), .. }
+}
+
 test "a row from another hole is refused for that, whatever its numbers are" {
   numbers = each("0,1,1,,,-99", "2,1,0,,,", ",,,,,")
   expect parse("hole,{header}A,0,1,1,,,\nB,{numbers}") fails Invalid {
@@ -67,54 +83,6 @@ test "a file needs every column, and a sample" {
   expect parse_rows("") fails Invalid { problem: :no_samples, .. }
 }
 
-test "a column that's needed can't be there twice" {
-  expect parse("Copper,{header}1,0,1,1,1,1,2") fails Unreadable {
-    problem: :repeated_column("copper"),
-    ..,
-  }
-}
-
-test "a row has as many cells as the header, so a decimal comma can't move its readings" {
-  expect parse_rows(each("0,1,1,40,7", "0,1,1,40,5,7,0.5")) fails Unreadable {
-    problem: :wrong_cell_count,
-    ..,
-  }
-}
-
-test "a blank row is skipped, however many cells it has" {
-  expect parse(header + each(" ", ",,", ",,,,,,,,") + "\n0,1,1,1,1,1").size == 1
-}
-
-test "a damaged file is read, or refused with its line first" (position: u8, byte: u8) {
-  var bytes = concat([header, "0,1.5,1.4,50,3,0.25\n2,3,0,,,\n3,4,1,20,9,1.5\n"])
-  bytes[Int(position) % bytes.size] = each(byte, '"', '\r')
-  _ = parse(bytes.utf8_lossy()) catch e {
-    message: LogLine = "rocklog: {e}"
-    expect [1, 2, 3, 4, 5].any(line => "{message}".starts_with("rocklog: line {line}: "))
-  }
-}
-
-test "a row that's repeated, or lies inside another, is an overlap" {
-  rows = each("0,2,2,1,1,1\n0,2,2,1,1,1\n", "0,9,9,1,1,1\n3,4,1,1,1,1\n", "0,9,0,,,\n0,1,0,,,\n")
-  expect parse_rows(rows) fails Invalid { problem: :overlap(2), .. }
-}
-
-test "a reading with more than six places goes to the nearest, and a tie to the even one" {
-  (written, millionths) = each(
-    ("0.1234564", 123_456),
-    ("0.1234566", 123_457),
-    ("0.0000025", 2),
-    ("0.0000035", 4),
-    ("9.9999999", 10_000_000),
-  )
-  expect parse(header + "0,1,1,,,{written}\n")[0].copper?.units == millionths
-}
-
-fn message_for(text: Str) -> Text {
-  _ = parse(text) catch e { return "{e}" }
-  "it was read"
-}
-
 test message_for {
   ""                            => "line 1: there's no column called from_m"
   "\n\nfrom_m\n"                => "line 3: there's no column called to_m"
@@ -125,33 +93,11 @@ test message_for {
   header + "1,3,0,,,\n0,2,0,,," => "line 2: this sample overlaps the one on line 3"
 }
 
-test "a note may have a line break, or the commas of a row, but not both" {
-  line_break = each("\n", "\r\n", "\r")
-  start = noted_header + "0,2,2,10,,,\"a,b,c,d,e,f,g\"\n2,4,2,30,,,\"a,b,c{line_break}"
-  expect parse(start + `d,e,f,g"`) == parse(header + "0,2,2,10,,\n2,4,2,30,,")
-  expect parse(start + `d,e,f,g,h"`) fails Unreadable { line: 3, problem: :hidden_row }
-}
-
-test "a cell that may hide a row is reported ahead of its row's other mistakes, except broken CSV" {
-  start = "hole,{noted_header}A,0,2,2,10,,,\n"
-  cells = each("B,2,4,2,10,,", "A,2,4,2,x,,", "A,1,4,2,10,,", "A,2,4", ",,,,,,")
-  text = "{start}{cells},\"\nA,4,6,2,90,,,\""
-  expect parse(text) fails Unreadable { line: 3, problem: :hidden_row }
-  expect parse(text + "x") fails Unreadable { problem: :broken_csv(:text_after_quote), .. }
-}
-
-test "a heading can't hide a row either" {
-  headings = each(header.trim(), "from_m,to_m,a,b,c,d")
-  text = "{headings},\"\n0,2,2,10,,,\"\n2,4,2,10,,,\n"
-  expect parse(text) fails Unreadable { line: 1, problem: :hidden_row }
-}
-
-test "a message counts the blank rows above the header" {
-  (rest, start) = each(
-    (header + "0,2,2,x,,", `line 4: "hardness" must be`),
-    (header.replace(",copper", "") + "0,2,2,1,", "line 3: there's no column called copper"),
-    (header, "line 3: there are no samples below the header"),
-    ("", "line 1: there's no column called from_m"),
-  )
-  expect message_for(",,,,,\n \n{rest}").starts_with(start)
+test "a damaged file is read, or refused with its line first" (position: u8, byte: u8) {
+  var bytes = concat([header, "0,1.5,1.4,50,3,0.25\n2,3,0,,,\n3,4,1,20,9,1.5\n"])
+  bytes[Int(position) % bytes.size] = each(byte, '"', '\r')
+  _ = parse(bytes.utf8_lossy()) catch e {
+    message: LogLine = "rocklog: {e}"
+    expect [1, 2, 3, 4, 5].any(line => "{message}".starts_with("rocklog: line {line}: "))
+  }
 }
