@@ -62,7 +62,8 @@ pub fn App.accept(edit self) {
     match old @mode {
       :proposals => @review.zoning.has_set(before, shown.edge, :accepted)
       :cursor(_) if before.is_boundary(shown.edge) => identical(@review, old @review)
-      :cursor(_) if not before.has_room(shown.edge) => identical(@review, old @review)
+      :cursor(_) if not before.has_room(shown.edge, moved_from: none) =>
+        identical(@review, old @review)
       :cursor(_) => @review.zoning.has_set(before, shown.edge, :accepted)
       :moving(from, _) if shown.edge == from => identical(@review, old @review)
       :moving(from, _) => @review.zoning.has_moved(before, from, shown.edge)
@@ -182,7 +183,7 @@ pub fn App.pick_up(edit self) {
 pub fn App.carry(edit self, direction: Direction) {
   :moving(from, to) = @mode else return
   next = to + direction.step
-  if @review.zoning.can_move(from, next) {
+  if @review.zoning.can_accept(next, moved_from: from) {
     @set_mode(:moving(from, next))
   } else {
     @notice = @too_thin_text()

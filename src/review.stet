@@ -32,7 +32,7 @@ pub type Review {
   // A shift stays inside the stretch, and leaves the minimum thickness.
   claim if @queue.first() is some(first) {
     first.stretch.start < first.edge + @shift < first.stretch.end
-      and @zoning.has_room(first.edge + @shift)
+      and @zoning.has_room(first.edge + @shift, moved_from: none)
   }
   claim every method {
     @zoning.hole == old @zoning.hole
@@ -113,7 +113,7 @@ spec fn is_in_order(queue: [Proposal]) -> Bool {
 spec fn is_open(current: Zoning, proposal: Proposal) -> Bool {
   current.is_undecided(proposal.stretch)
     and proposal.stretch.start < proposal.edge < proposal.stretch.end
-    and current.has_room(proposal.edge)
+    and current.has_room(proposal.edge, moved_from: none)
 }
 
 // The proposal under review, as she has shifted it.
@@ -158,8 +158,7 @@ pub fn Review.refuse(edit self) {
 
 // Accepts a boundary of her own, whether or not it would be proposed.
 pub fn Review.place(edit self, edge: Size) {
-  require @zoning.verdict(edge) != :accepted and 0 < edge < @zoning.hole.samples.size
-  proved require @zoning.has_room(edge)
+  proved require @zoning.has_room(edge, moved_from: none)
   claim @zoning.has_set(old @zoning, edge, :accepted) and @shift == 0
 
   @zoning.accept(edge)
@@ -175,7 +174,9 @@ pub fn Review.take_out(edit self, edge: Size) {
 }
 
 pub fn Review.move_boundary(edit self, from: Size, to: Size) {
-  require @zoning.verdict(from) == :accepted and to != from and @zoning.can_move(from, to)
+  require @zoning.verdict(from) == :accepted
+    and to != from
+    and @zoning.can_accept(to, moved_from: from)
   claim @zoning.has_moved(old @zoning, from, to) and @shift == 0
 
   @zoning.move(from, to)
@@ -203,7 +204,7 @@ pub fn Review.move(edit self, direction: Direction) {
     target = proposal.edge + old @shift + direction.step
     if target == proposal.stretch.start or target == proposal.stretch.end {
       fails :end_of_stretch
-    } else if @zoning.has_room(target) {
+    } else if @zoning.has_room(target, moved_from: none) {
       succeeds
     } else {
       fails :too_thin
@@ -303,7 +304,7 @@ proof fn has_one_order(one: [Proposal], other: [Proposal]) {
 proof fn room_in_stretch_is_enough(current: Zoning, stretch: Span, edge: Size) {
   require current.is_undecided(stretch)
   require contrast.leaves_room(current.hole, stretch, edge, current.min_thickness)
-  claim current.has_room(edge)
+  claim current.has_room(edge, moved_from: none)
 
   spec samples = current.hole.samples
 

@@ -153,7 +153,7 @@ fn Review.try_change(edit self, step: Step, verdicts: [Verdict?]) -> Change? {
       from = try pick(accepted, which)
       to = try pick(inside.filter(other => other != from), choice)
       fits = slow_fits(@zoning, accepted.filter(other => other != from) + [to])
-      expect @zoning.can_move(from, to) == fits
+      expect @zoning.can_accept(to, moved_from: from) == fits
       if not fits { return none }
       @move_boundary(from, to)
       Change { edge: to, was: verdicts[to], now: :accepted, moved_from: from }

@@ -230,7 +230,7 @@ proof fn boundaries_are_apart(zones: [Span], samples: [Sample], min_thickness: I
 
 // This replaces any refusal at the edge.
 pub fn Zoning.accept(edit self, edge: Size) {
-  proved require 0 < edge < @hole.samples.size and not @is_boundary(edge) and @has_room(edge)
+  proved require @has_room(edge, moved_from: none)
   claim @has_set(old self, edge, :accepted)
 
   change = Change { edge, was: @verdict(edge), now: :accepted }
@@ -255,7 +255,7 @@ pub fn Zoning.take_out(edit self, edge: Size) {
 
 // This replaces any refusal at `to`.
 pub fn Zoning.move(edit self, from: Size, to: Size) {
-  proved require @verdict(from) == :accepted and to != from and @has_room_to_move(from, to)
+  proved require @verdict(from) == :accepted and to != from and @has_room(to, moved_from: from)
   claim @has_moved(old self, from, to)
 
   change = Change { edge: to, was: @verdict(to), now: :accepted, moved_from: from }
@@ -290,51 +290,35 @@ fn set(edit decisions: Map<Size, Verdict>, edge: Size, verdict: Verdict?) {
 // It's none if the edge is undecided.
 pub fn Zoning.verdict(self, edge: Size) -> Verdict? { @decisions.get(edge) }
 
-// A boundary at this edge would be at least the minimum thickness from every other.
-pub spec fn Zoning.has_room(self, edge: Int) -> Bool {
-  every other in 0..=@hole.samples.size {
-    if other != edge and @is_boundary(other) {
-      @distance(min(edge, other), max(edge, other)) >= @min_thickness
+// A boundary at this edge would be inside the hole, and at least the minimum thickness from every
+// other. If it's one that is being moved, it doesn't get in its own way.
+pub spec fn Zoning.has_room(self, edge: Int, moved_from: Size?) -> Bool {
+  0 < edge < @hole.samples.size and every other in 0..=@hole.samples.size {
+    if moved_from != other and @is_boundary(other) {
+      other != edge and @distance(min(edge, other), max(edge, other)) >= @min_thickness
     }
   }
 }
 
-pub fn Zoning.can_accept(self, edge: Size) -> Bool {
-  require 0 < edge < @hole.samples.size
-  claim result == @has_room(edge)
+pub fn Zoning.can_accept(self, edge: Size, moved_from: Size? = none) -> Bool {
+  require if moved_from is some(origin) { @verdict(origin) == :accepted }
+  claim result == @has_room(edge, moved_from)
 
-  @is_clear_of(edge, 0)
+  0 < edge < @hole.samples.size
+    and @is_clear_of(edge, 0)
     and @is_clear_of(edge, @hole.samples.size)
-    and @decisions.all((other, verdict) => verdict is :refused or @is_clear_of(edge, other))
-}
-
-// At `to`, the boundary from `from` would be inside the hole, and at least the minimum thickness
-// from every other.
-pub spec fn Zoning.has_room_to_move(self, from: Int, to: Int) -> Bool {
-  0 < to < @hole.samples.size and every other in 0..=@hole.samples.size {
-    if other != from and @is_boundary(other) {
-      other != to and @distance(min(to, other), max(to, other)) >= @min_thickness
-    }
-  }
-}
-
-pub fn Zoning.can_move(self, from: Size, to: Size) -> Bool {
-  require @verdict(from) == :accepted
-  claim result == @has_room_to_move(from, to)
-
-  0 < to < @hole.samples.size
-    and @is_clear_of(to, 0)
-    and @is_clear_of(to, @hole.samples.size)
     and @decisions.all((other, verdict) => {
-      verdict is :refused or other == from or (other != to and @is_clear_of(to, other))
+      verdict is :refused or moved_from == other or @is_clear_of(edge, other)
     })
 }
 
+// There's room for a zone between the two edges.
 fn Zoning.is_clear_of(self, edge: Size, other: Size) -> Bool {
   require edge <= @hole.samples.size and other <= @hole.samples.size
-  claim result == (other == edge or @distance(min(edge, other), max(edge, other)) >= @min_thickness)
+  claim result
+    == (other != edge and @distance(min(edge, other), max(edge, other)) >= @min_thickness)
 
-  other == edge or @hole.depth(max(edge, other)) - @hole.depth(min(edge, other)) >= @min_thickness
+  other != edge and @hole.depth(max(edge, other)) - @hole.depth(min(edge, other)) >= @min_thickness
 }
 
 pub fn Zoning.edges(self, verdict: Verdict) -> List<Size> {

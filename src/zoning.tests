@@ -24,7 +24,7 @@ test "a boundary keeps its distance from the ends and from other boundaries" {
   var zoning = ten_meters(200)
   zoning.accept(6)
   zoning.refuse(3)
-  edges: List<Size> = [1, 2, 4, 5, 7, 8, 9]
+  edges: List<Size> = [0, 1, 2, 4, 5, 6, 7, 8, 9, 10]
   expect edges.filter(edge => zoning.can_accept(edge)) == [2, 4, 8]
 }
 
@@ -54,8 +54,8 @@ test "a boundary can move close to where it was, but never onto another or an en
   zoning.refuse(4)
   zoning.accept(7)
   to = each(0..=7)
-  expect zoning.can_move(3, to) == (first <= to <= last)
-  expect not zoning.can_move(7, 10)
+  expect zoning.can_accept(to, moved_from: 3) == (first <= to <= last)
+  expect not zoning.can_accept(10, moved_from: 7)
 }
 
 test "undo brings back what was replaced, moved or taken out" {
