@@ -3,6 +3,8 @@
 import ./core { Core, Span }
 import ./sample { Cm, Sample }
 
+part zoning_proofs
+
 pub type Verdict = accepted | refused
 
 // What one change did to the decision at an edge, which is enough to take it back. If it moved a
@@ -21,9 +23,9 @@ pub type Zoning {
   pub readonly decisions: Map<Size, Verdict> = Map(),
 }
   claim every edge: Size {
-    @decisions.get(edge) == verdict_after(@resumed, @changes, edge)
+    @decisions.get(edge) == @start().verdict_after(@changes, edge)
   }
-  claim is_sound(@resumed, @changes, @hole.samples, @min_thickness)
+  claim @start().is_sound(@changes)
   claim every edge, _ in @decisions { 0 < edge < @hole.samples.size }
   claim every upper in 0..@hole.samples.size {
     every lower in upper + 1..=@hole.samples.size {
@@ -33,123 +35,6 @@ pub type Zoning {
   claim every method {
     @hole == old @hole and @min_thickness == old @min_thickness and @resumed == old @resumed
   }
-
-spec fn verdict_after(resumed: [Size], changes: [Change], edge: Int) -> Verdict? {
-  latest = changes.last() else {
-    return if any kept in resumed { kept == edge } { :accepted } else { none }
-  }
-
-  if edge == latest.edge { return latest.now }
-  if latest.moved_from == edge { return none }
-  verdict_after(resumed, changes[..changes.size - 1], edge)
-}
-
-proof fn keeps_other_verdicts(resumed: [Size], changes: [Change], change: Change) {
-  claim every edge: Size {
-    verdict = verdict_after(resumed, changes + [change], edge)
-    if edge == change.edge {
-      verdict == change.now
-    } else if change.moved_from == edge {
-      verdict is none
-    } else {
-      verdict == verdict_after(resumed, changes, edge)
-    }
-  }
-}
-
-// Each change knows what it replaced, and left zones that are allowed. So it's safe to take back
-// any number of them.
-spec fn is_sound(
-  resumed: [Size],
-  changes: [Change],
-  samples: [Sample],
-  min_thickness: Int,
-) -> Bool {
-  if not leaves_allowed_zones(resumed, changes, samples, min_thickness) { return false }
-  latest = changes.last() else return true
-  earlier = changes[..changes.size - 1]
-  latest.was == verdict_after(resumed, earlier, latest.edge)
-    and (if latest.moved_from is some(origin) {
-      verdict_after(resumed, earlier, origin) == :accepted
-    })
-    and is_sound(resumed, earlier, samples, min_thickness)
-}
-
-// Every decision is inside the hole, and no two boundaries are closer than the minimum.
-spec fn leaves_allowed_zones(
-  resumed: [Size],
-  changes: [Change],
-  samples: [Sample],
-  min_thickness: Int,
-) -> Bool {
-  (every edge: Size {
-    verdict_after(resumed, changes, edge) is none or 0 < edge < samples.size
-  })
-    and every upper in 0..samples.size {
-      every lower in upper + 1..=samples.size {
-        if (upper == 0 or verdict_after(resumed, changes, upper) == :accepted)
-            and (lower == samples.size or verdict_after(resumed, changes, lower) == :accepted) {
-          samples[lower - 1].bottom - samples[upper].top >= min_thickness
-        }
-      }
-    }
-}
-
-// Just one change has been made since `earlier`.
-pub spec fn Zoning.follows(self, earlier: Zoning) -> Bool {
-  @changes.last() is some(latest) and @changes == earlier.changes + [latest]
-}
-
-// The one change since `earlier` left this verdict at the edge, and touched no other.
-pub spec fn Zoning.has_set(self, earlier: Zoning, edge: Int, verdict: Verdict?) -> Bool {
-  @follows(earlier) and every other: Size {
-    @verdict(other) == if other == edge { verdict } else { earlier.verdict(other) }
-  }
-}
-
-// The one change since `earlier` moved a boundary between these edges, and touched no other.
-pub spec fn Zoning.has_moved(self, earlier: Zoning, from: Size, to: Size) -> Bool {
-  @follows(earlier)
-    and earlier.verdict(from) == :accepted
-    and @verdict(from) is none
-    and @verdict(to) == :accepted
-    and every other: Size {
-      other == from or other == to or @verdict(other) == earlier.verdict(other)
-    }
-}
-
-// The ends of the hole count as boundaries.
-pub spec fn Zoning.is_boundary(self, edge: Size) -> Bool {
-  edge == 0 or edge == @hole.samples.size or @verdict(edge) == :accepted
-}
-
-pub spec fn Zoning.distance(self, upper: Int, lower: Int) -> Int {
-  @hole.samples[lower - 1].bottom - @hole.samples[upper].top
-}
-
-// Nothing has been accepted or refused inside the stretch.
-pub spec fn Zoning.is_undecided(self, stretch: Span) -> Bool {
-  stretch.end <= @hole.samples.size
-    and every edge, _ in @decisions { not (stretch.start < edge < stretch.end) }
-}
-
-// The ends of the hole count as decided.
-pub spec fn Zoning.is_decided(self, edge: Size) -> Bool {
-  edge == 0 or edge == @hole.samples.size or @decisions.has(edge)
-}
-
-// The span runs from one decision to the next.
-pub spec fn Zoning.is_stretch(self, span: Span) -> Bool {
-  @is_decided(span.start) and @is_decided(span.end) and @is_undecided(span)
-}
-
-// The spans run from edge 0 to edge `end`, with no gap and no overlap.
-pub spec fn covers(spans: [Span], end: Int) -> Bool {
-  spans.size > 0
-    and spans[0].start == 0
-    and spans[spans.size - 1].end == end
-    and every at in 1..spans.size { spans[at - 1].end == spans[at].start }
-}
 
 pub fn Zoning.new(take hole: Core, min_thickness: Cm) -> Zoning {
   claim succeeds == ((old hole).thickness((old hole).whole()) >= min_thickness)
@@ -177,55 +62,15 @@ pub fn Zoning.resumed_with(self, zones: [Span]) -> Zoning {
   claim every at, edge in result.resumed { edge == zones[at].end }
 
   resumed = zones[1..].map(zone => zone.start)
-  prove every edge in resumed {
-    any zone in zones { zone.start == edge }
-  }
-
-  prove every edge in resumed {
-    any zone in zones { zone.end == edge }
-  }
-
-  proof boundaries_are_apart(zones, @hole.samples, @min_thickness)
-  prove leaves_allowed_zones(resumed, [], @hole.samples, @min_thickness)
+  proof resuming_is_allowed(Start { ..@start(), resumed }, zones)
   var decisions = Map<Size, Verdict>()
   for at, edge in resumed {
-    invariant every other: Size {
-      decisions.get(other) == verdict_after(resumed[..at], [], other)
-    }
+    invariant every other: Size { decisions.get(other) == first_verdict(resumed[..at], other) }
 
     decisions[edge] = :accepted
   }
 
   Zoning { hole: @hole, min_thickness: @min_thickness, resumed, decisions }
-}
-
-// If each zone is thick enough, so is any run of them.
-proof fn boundaries_are_apart(zones: [Span], samples: [Sample], min_thickness: Int) {
-  require sample.is_unbroken(samples) and covers(zones, samples.size)
-  require every zone in zones {
-    zone.end <= samples.size
-      and samples[zone.end - 1].bottom - samples[zone.start].top >= min_thickness
-  }
-
-  claim every upper in zones {
-    every lower in zones {
-      if upper.start < lower.end {
-        samples[lower.end - 1].bottom - samples[upper.start].top >= min_thickness
-      }
-    }
-  }
-
-  prove every later in 0..zones.size {
-    every earlier in 0..later { zones[earlier].end <= zones[later].start }
-  }
-
-  prove every later in 0..zones.size {
-    every earlier in 0..=later {
-      samples[zones[earlier].end - 1].bottom <= samples[zones[later].end - 1].bottom
-    }
-  } by {
-    sample.goes_down(samples, zones[earlier].end - 1, zones[later].end - 1)
-  }
 }
 
 // This replaces any refusal at the edge.
@@ -234,8 +79,7 @@ pub fn Zoning.accept(edit self, edge: Size) {
   claim @has_set(old self, edge, :accepted)
 
   change = Change { edge, was: @verdict(edge), now: :accepted }
-  proof keeps_other_verdicts(@resumed, @changes, change)  // So only the new boundary needs room.
-  prove leaves_allowed_zones(@resumed, @changes + [change], @hole.samples, @min_thickness)
+  proof room_is_enough(self, change)
   @apply(change)
 }
 
@@ -259,13 +103,12 @@ pub fn Zoning.move(edit self, from: Size, to: Size) {
   claim @has_moved(old self, from, to)
 
   change = Change { edge: to, was: @verdict(to), now: :accepted, moved_from: from }
-  proof keeps_other_verdicts(@resumed, @changes, change)  // So only the new boundary needs room.
-  prove leaves_allowed_zones(@resumed, @changes + [change], @hole.samples, @min_thickness)
+  proof room_is_enough(self, change)
   @apply(change)
 }
 
 fn Zoning.apply(edit self, change: Change) {
-  proved require is_sound(@resumed, @changes + [change], @hole.samples, @min_thickness)
+  proved require @start().is_sound(@changes + [change])
 
   if change.moved_from is some(origin) { set(edit @decisions, origin, none) }
   set(edit @decisions, change.edge, change.now)
@@ -289,16 +132,6 @@ fn set(edit decisions: Map<Size, Verdict>, edge: Size, verdict: Verdict?) {
 
 // It's none if the edge is undecided.
 pub fn Zoning.verdict(self, edge: Size) -> Verdict? { @decisions.get(edge) }
-
-// A boundary at this edge would be inside the hole, and at least the minimum thickness from every
-// other. If it's one that is being moved, it doesn't get in its own way.
-pub spec fn Zoning.has_room(self, edge: Int, moved_from: Size?) -> Bool {
-  0 < edge < @hole.samples.size and every other in 0..=@hole.samples.size {
-    if moved_from != other and @is_boundary(other) {
-      other != edge and @distance(min(edge, other), max(edge, other)) >= @min_thickness
-    }
-  }
-}
 
 pub fn Zoning.can_accept(self, edge: Size, moved_from: Size? = none) -> Bool {
   require if moved_from is some(origin) { @verdict(origin) == :accepted }
@@ -398,4 +231,72 @@ spec fn is_piece(span: Span, end: Int, cuts: [Size]) -> Bool {
     and (span.start == 0 or cuts.has(span.start))
     and (span.end == end or cuts.has(span.end))
     and every cut in cuts { not (span.start < cut < span.end) }
+}
+
+// The rest is the terms that claims use for a zoning, here and in other modules.
+
+// Just one change has been made since `earlier`.
+pub spec fn Zoning.follows(self, earlier: Zoning) -> Bool {
+  @changes.last() is some(latest) and @changes == earlier.changes + [latest]
+}
+
+// The one change since `earlier` left this verdict at the edge, and touched no other.
+pub spec fn Zoning.has_set(self, earlier: Zoning, edge: Int, verdict: Verdict?) -> Bool {
+  @follows(earlier) and every other: Size {
+    @verdict(other) == if other == edge { verdict } else { earlier.verdict(other) }
+  }
+}
+
+// The one change since `earlier` moved a boundary between these edges, and touched no other.
+pub spec fn Zoning.has_moved(self, earlier: Zoning, from: Size, to: Size) -> Bool {
+  @follows(earlier)
+    and earlier.verdict(from) == :accepted
+    and @verdict(from) is none
+    and @verdict(to) == :accepted
+    and every other: Size {
+      other == from or other == to or @verdict(other) == earlier.verdict(other)
+    }
+}
+
+// The ends of the hole count as boundaries.
+pub spec fn Zoning.is_boundary(self, edge: Size) -> Bool {
+  edge == 0 or edge == @hole.samples.size or @verdict(edge) == :accepted
+}
+
+pub spec fn Zoning.distance(self, upper: Int, lower: Int) -> Int {
+  @hole.samples[lower - 1].bottom - @hole.samples[upper].top
+}
+
+// A boundary at this edge would be inside the hole, and at least the minimum thickness from every
+// other. If it's one that is being moved, it doesn't get in its own way.
+pub spec fn Zoning.has_room(self, edge: Int, moved_from: Size?) -> Bool {
+  0 < edge < @hole.samples.size and every other in 0..=@hole.samples.size {
+    if moved_from != other and @is_boundary(other) {
+      other != edge and @distance(min(edge, other), max(edge, other)) >= @min_thickness
+    }
+  }
+}
+
+// Nothing has been accepted or refused inside the stretch.
+pub spec fn Zoning.is_undecided(self, stretch: Span) -> Bool {
+  stretch.end <= @hole.samples.size
+    and every edge, _ in @decisions { not (stretch.start < edge < stretch.end) }
+}
+
+// The ends of the hole count as decided.
+pub spec fn Zoning.is_decided(self, edge: Size) -> Bool {
+  edge == 0 or edge == @hole.samples.size or @decisions.has(edge)
+}
+
+// The span runs from one decision to the next.
+pub spec fn Zoning.is_stretch(self, span: Span) -> Bool {
+  @is_decided(span.start) and @is_decided(span.end) and @is_undecided(span)
+}
+
+// The spans run from edge 0 to edge `end`, with no gap and no overlap.
+pub spec fn covers(spans: [Span], end: Int) -> Bool {
+  spans.size > 0
+    and spans[0].start == 0
+    and spans[spans.size - 1].end == end
+    and every at in 1..spans.size { spans[at - 1].end == spans[at].start }
 }
