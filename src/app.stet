@@ -1,6 +1,6 @@
 // The state of the interface, and what the engineer can do to it.
 import ./chart { Zoom }
-import ./contrast { Proposal }
+import ./contrast { Boundary }
 import ./cursor
 import ./depth_prompt { Prompt }
 import ./report { depth_text }
@@ -37,12 +37,12 @@ pub fn App.resumed(take start: Review) -> App {
 }
 
 // The boundary that's charted. It's none while the log is shown.
-pub fn App.shown_boundary(self) -> Proposal? {
+pub fn App.shown_boundary(self) -> Boundary? {
   if @wants_log { none } else { @boundary() }
 }
 
 // The boundary that she's working on. It's none when there's only the finished log.
-pub fn App.boundary(self) -> Proposal? {
+pub fn App.boundary(self) -> Boundary? {
   claim match @mode {
     :proposals => result == @review.current()
     :cursor(edge) | :moving(_, edge) => result?.edge == edge
@@ -99,7 +99,7 @@ fn App.put_down(edit self, from: Size, to: Size) {
   if to == from { return }
 
   // allow(slow-guard): `carry` only stops where there's room, and this checks once for each move.
-  @review.move_boundary(from, to)
+  @review.move(from, to)
   @notice = "Moved {@depth(from)} to {@depth(to)}."
 }
 
@@ -114,14 +114,14 @@ pub fn App.refuse(edit self) {
 }
 
 pub fn App.shift(edit self, direction: Direction) {
-  claim if Review.move failed _ {
+  claim if Review.shift failed _ {
     identical(@review, old @review)
   } else {
-    @review.shift == old @review.shift + if direction is :up { -1 } else { 1 }
+    @review.shifted_by == old @review.shifted_by + if direction is :up { -1 } else { 1 }
   }
 
   @notice.clear()
-  @review.move(direction) catch obstacle {
+  @review.shift(direction) catch obstacle {
     @notice = match obstacle {
       :no_proposal => "There's no boundary to shift."
       :too_thin => @too_thin_text()

@@ -310,7 +310,7 @@ test "any keys do what the model says, and undo retraces the decisions and propo
   places: List<Int> = [samples[0].top] + samples.map(one => one.bottom)
   var desk = Desk.open(start, (60, 16))
   var notes = Notebook { places, min_thickness, decisions: Map() }
-  var queues: List<List<Proposal>> = [desk.state.review.queue]
+  var queues: List<List<Boundary>> = [desk.state.review.queue]
   for visit in visits {
     if visit.answer is some(verdict) and desk.state.review.current() is some(offered) {
       notes.decide(places[offered.edge], verdict)

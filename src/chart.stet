@@ -1,6 +1,6 @@
-// Draws the readings on both sides of a proposed boundary, with depth running down the screen.
+// Draws the readings on both sides of a boundary, with depth running down the screen.
 import extra/tui { Color, Frame, Style }
-import ./contrast { Proposal }
+import ./contrast { Boundary }
 import ./core { Core, Span }
 import ./report
 import ./sample { Measure }
@@ -22,22 +22,22 @@ const eighths: [Str] = ["", "▏", "▎", "▍", "▌", "▋", "▊", "▉"]
 
 type Line { row: Int, label: Text, span: Span, is_summary: Bool = false }
 
-pub fn draw(edit frame: Frame, hole: Core, proposal: Proposal, zoom: Zoom, caption: Str) {
+pub fn draw(edit frame: Frame, hole: Core, boundary: Boundary, zoom: Zoom, caption: Str) {
   if frame.rows < fixed_rows { return draw_boundary(edit frame, 0, caption) }
   side_rows = (frame.rows - fixed_rows) / 2
   boundary_row = side_rows + 2
-  above = proposal.stretch.above(proposal.edge)
-  below = proposal.stretch.below(proposal.edge)
+  above = boundary.stretch.above(boundary.edge)
+  below = boundary.stretch.below(boundary.edge)
   shown = match zoom {
-    :stretch => proposal.stretch
+    :stretch => boundary.stretch
     :samples => Span {
-      start: max(above.start, proposal.edge - max(side_rows, 1)),
-      end: min(below.end, proposal.edge + max(side_rows, 1)),
+      start: max(above.start, boundary.edge - max(side_rows, 1)),
+      end: min(below.end, boundary.edge + max(side_rows, 1)),
     }
   }
 
-  upper = groups(shown.above(proposal.edge), side_rows)
-  lower = groups(shown.below(proposal.edge), side_rows)
+  upper = groups(shown.above(boundary.edge), side_rows)
+  lower = groups(shown.below(boundary.edge), side_rows)
   first_row = boundary_row - upper.size
   var lines: List<Line> = [
     summary(hole, above, first_row - 1),

@@ -5,7 +5,7 @@ const rows = "0,1,1,10,0,\n1,2,1,10,0,\n2,3,0.5,10,0,1\n3,4,1,40,0,2\n5,6,1,40,0
 fn drawn(zoom: Zoom) -> List<Text> {
   hole = core_from(rows)
   var frame = Frame.new((72, 8))
-  draw(edit frame, hole, Proposal { stretch: hole.whole(), edge: 3, strength: 1 }, zoom, "Here?")
+  draw(edit frame, hole, Boundary { stretch: hole.whole(), edge: 3, strength: 1 }, zoom, "Here?")
   frame.text().lines().map(line => "{line.trim_end()}")
 }
 
@@ -34,7 +34,7 @@ test "a number that's cut off by a narrow screen can't be read as another" {
   draw(
     edit frame,
     hole,
-    Proposal { stretch: hole.whole(), edge: 1, strength: 1 },
+    Boundary { stretch: hole.whole(), edge: 1, strength: 1 },
     :samples,
     "1500.00",
   )
@@ -57,7 +57,7 @@ fn number_of(digits: Digits?) -> Text {
 // The rows of numbers above and below the boundary between a hole's two samples.
 fn number_rows(hole: Core, columns: Size) -> List<Text> {
   var frame = Frame.new((columns, 6))
-  draw(edit frame, hole, Proposal { stretch: hole.whole(), edge: 1, strength: 1 }, :samples, "")
+  draw(edit frame, hole, Boundary { stretch: hole.whole(), edge: 1, strength: 1 }, :samples, "")
   lines = plain_lines(frame.text())
   lines[1..3] + lines[4..6]
 }

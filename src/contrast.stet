@@ -12,7 +12,8 @@ import ./sample { Cm, Measure }
 pub type Strength = Int where 0 <= it
 pub const full_strength = 1_000_000_000_000
 
-pub data Proposal { stretch: Span, edge: Size, strength: Strength }
+// An edge, and how well it divides a stretch. It may be a proposal, or where the cursor is.
+pub data Boundary { stretch: Span, edge: Size, strength: Strength }
 
 // The whole hole's variation, for each measure that has any.
 pub type Scale { variations: List<(Measure, F64)> }
@@ -69,7 +70,7 @@ pub spec fn leaves_room(hole: Core, stretch: Span, edge: Size, min_thickness: In
 
 // Returns the strongest boundary that leaves `min_thickness` on both sides, or the shallowest if
 // several tie. There's none if the stretch is too thin, or all alike.
-pub fn propose(hole: Core, scale: Scale, stretch: Span, min_thickness: Cm) -> Proposal? {
+pub fn propose(hole: Core, scale: Scale, stretch: Span, min_thickness: Cm) -> Boundary? {
   require stretch.end <= hole.samples.size
   claim if result is some(found) {
     found.stretch == stretch
@@ -92,11 +93,11 @@ pub fn propose(hole: Core, scale: Scale, stretch: Span, min_thickness: Cm) -> Pr
     }
   }
 
-  var best: Proposal? = none
+  var best: Boundary? = none
   for edge in stretch.start + 1..stretch.end {
     thinner = min(hole.thickness(stretch.above(edge)), hole.thickness(stretch.below(edge)))
     if thinner < min_thickness { continue }
-    candidate = Proposal { stretch, edge, strength: strength(hole, scale, stretch, edge) }
+    candidate = Boundary { stretch, edge, strength: strength(hole, scale, stretch, edge) }
     if candidate.strength > (best?.strength else 0) { best = candidate }
   }
 

@@ -1,7 +1,7 @@
 import ./helpers { PieceLength, Pieces, core_from, core_of, hardness_rows }
 import ./sample { Reading, Sample }
 
-fn best(rows: Str, min_thickness: Cm = 100) -> Proposal? {
+fn best(rows: Str, min_thickness: Cm = 100) -> Boundary? {
   hole = core_from(rows)
   propose(hole, Scale.new(hole), hole.whole(), min_thickness)
 }
@@ -98,7 +98,7 @@ test "two uniform rocks are divided at their contact and nowhere else, whatever 
   drill(edit samples, lower, lower_copper)
   hole = Core.new(samples)
   scale = Scale.new(hole)
-  contact = Proposal { stretch: hole.whole(), edge: upper.size, strength: full_strength }
+  contact = Boundary { stretch: hole.whole(), edge: upper.size, strength: full_strength }
   expected = if upper_copper == lower_copper { none } else { some(contact) }
   expect propose(hole, scale, hole.whole(), 1) == expected
   expect propose(hole, scale, hole.whole().above(upper.size), 1) is none

@@ -1,8 +1,8 @@
 // Draws the whole hole across the screen, with its top at the left: a row for each measure, and one
-// for the decisions and the proposal.
+// for the decisions and the boundary that's charted.
 import extra/tui { Frame, Style }
 import ./chart
-import ./contrast { Proposal }
+import ./contrast { Boundary }
 import ./core { Core, Span }
 import ./sample { Measure }
 import ./zoning { Zoning }
@@ -12,7 +12,7 @@ pub const height = Measure.all.size + 1
 const label_width = 10
 const levels: [Str] = ["▁", "▂", "▃", "▄", "▅", "▆", "▇"]
 
-pub fn draw(edit frame: Frame, current: Zoning, proposal: Proposal?) {
+pub fn draw(edit frame: Frame, current: Zoning, charted: Boundary?) {
   width = frame.columns - label_width
   if width <= 0 { return }
   spans = List.filled_by(width, column => samples_in(current.hole, column, width))
@@ -24,7 +24,7 @@ pub fn draw(edit frame: Frame, current: Zoning, proposal: Proposal?) {
   }
 
   frame.put(0, height - 1, "Zones", Style {})
-  draw_marks(edit strip, height - 1, current, proposal)
+  draw_marks(edit strip, height - 1, current, charted)
   frame.put_frame(label_width, 0, strip)
 }
 
@@ -51,14 +51,14 @@ fn level(value: Int, highest: Int) -> Int {
 }
 
 // Where marks share a column, the later one covers the earlier.
-fn draw_marks(edit strip: Frame, row: Int, current: Zoning, proposal: Proposal?) {
+fn draw_marks(edit strip: Frame, row: Int, current: Zoning, charted: Boundary?) {
   hole = current.hole
   width = strip.columns
   green = Style { color: :green, bold: true }
   strip.put(0, row, "─".repeat(width), Style { dim: true })
-  if proposal is some(open) {
-    first = column_of(hole, open.stretch.start, width)
-    strip.put(first, row, "━".repeat(column_of(hole, open.stretch.end, width) - first), green)
+  if charted is some(boundary) {
+    first = column_of(hole, boundary.stretch.start, width)
+    strip.put(first, row, "━".repeat(column_of(hole, boundary.stretch.end, width) - first), green)
   }
 
   for edge in current.edges(:refused) {
@@ -69,8 +69,8 @@ fn draw_marks(edit strip: Frame, row: Int, current: Zoning, proposal: Proposal?)
     strip.put(column_of(hole, edge, width), row, "┃", Style { bold: true })
   }
 
-  if proposal is some(open) {
-    strip.put(column_of(hole, open.edge, width), row, "▲", green)
+  if charted is some(boundary) {
+    strip.put(column_of(hole, boundary.edge, width), row, "▲", green)
   }
 }
 

@@ -5,7 +5,7 @@ test "the hole is drawn to scale, with blanks for lost core and a mark for each 
   var current = Zoning.new(core_from(rows), 100), frame = Frame.new((30, height))
   current.accept(1)
   current.refuse(3)
-  draw(edit frame, current, Proposal { stretch: Span { start: 3, end: 5 }, edge: 4, strength: 1 })
+  draw(edit frame, current, Boundary { stretch: Span { start: 3, end: 5 }, edge: 4, strength: 1 })
   expect frame.text().lines().map(line => "{line.trim_end()}") == [
     "Hardness  ▂▂▂▂▇▇  ▄▄▄▄▄▄▁▁▁▁▁▁",
     "Fractures ▁▁▁▁▁▁  ▁▁▁▁▁▁▁▁▁▁▁▁",

@@ -1,5 +1,5 @@
 // The queue of proposals, which is worked out again after each of the engineer's changes.
-import ./contrast { Proposal, Scale }
+import ./contrast { Boundary, Scale }
 import ./core { Span }
 import ./sample { Cm }
 import ./zoning { Change, Zoning }
@@ -12,13 +12,13 @@ pub table Direction | step: Int {
 // Why a boundary can't be shifted.
 pub type Obstacle = no_proposal | too_thin | end_of_stretch
 
-// `queue` has at most one proposal for each stretch, and the first is the one under review. `shift`
-// is how many samples she has moved that one down the hole.
+// `queue` has at most one proposal for each stretch, and the first is the one under review.
+// `shifted_by` is how many samples she has shifted that one down the hole.
 pub type Review {
   pub readonly zoning: Zoning,
   scale: Scale,
-  pub readonly queue: List<Proposal>,
-  pub readonly shift: Int = 0,
+  pub readonly queue: List<Boundary>,
+  pub readonly shifted_by: Int = 0,
 }
   // No proposal is at a depth that has been decided, reaches across one, or makes a thin zone.
   claim every proposal in @queue { is_open(@zoning, proposal) }
@@ -31,8 +31,8 @@ pub type Review {
   claim identical(@scale, Scale.new(@zoning.hole))
   // A shift stays inside the stretch, and leaves the minimum thickness.
   claim if @queue.first() is some(first) {
-    first.stretch.start < first.edge + @shift < first.stretch.end
-      and @zoning.has_room(first.edge + @shift, moved_from: none)
+    first.stretch.start < first.edge + @shifted_by < first.stretch.end
+      and @zoning.has_room(first.edge + @shifted_by, moved_from: none)
   }
   claim every method {
     @zoning.hole == old @zoning.hole
@@ -41,13 +41,13 @@ pub type Review {
   }
 
 pub fn Review.new(take start: Zoning) -> Review {
-  claim result.zoning == old start and result.shift == 0
+  claim result.zoning == old start and result.shifted_by == 0
 
   scale = Scale.new(start.hole)
   Review { queue: proposals(start, scale), zoning: start, scale }
 }
 
-fn proposals(current: Zoning, scale: Scale) -> List<Proposal> {
+fn proposals(current: Zoning, scale: Scale) -> List<Boundary> {
   claim every proposal in result { is_open(current, proposal) }
   claim every proposal in result { is_genuine(proposal, current, scale) }
   claim every stretch: Span {
@@ -56,7 +56,7 @@ fn proposals(current: Zoning, scale: Scale) -> List<Proposal> {
 
   claim is_in_order(result)
 
-  var found = List<Proposal>()
+  var found = List<Boundary>()
   stretches = current.stretches()
   for at, stretch in stretches {
     invariant every done in stretches[..at] { has_best_of(found, done, current, scale) }
@@ -77,7 +77,7 @@ fn proposals(current: Zoning, scale: Scale) -> List<Proposal> {
 }
 
 // The proposal could be made in one of her stretches, and has the strength that it says.
-spec fn is_genuine(proposal: Proposal, current: Zoning, scale: Scale) -> Bool {
+spec fn is_genuine(proposal: Boundary, current: Zoning, scale: Scale) -> Bool {
   current.is_stretch(proposal.stretch)
     and contrast.leaves_room(current.hole, proposal.stretch, proposal.edge, current.min_thickness)
     and proposal.strength > 0
@@ -85,7 +85,7 @@ spec fn is_genuine(proposal: Proposal, current: Zoning, scale: Scale) -> Bool {
 }
 
 // If any boundary in the stretch has some strength, the queue has the best of them.
-spec fn has_best_of(queue: [Proposal], stretch: Span, current: Zoning, scale: Scale) -> Bool {
+spec fn has_best_of(queue: [Boundary], stretch: Span, current: Zoning, scale: Scale) -> Bool {
   every edge in stretch.start..stretch.end {
     if contrast.leaves_room(current.hole, stretch, edge, current.min_thickness) {
       if contrast.strength(current.hole, scale, stretch, edge) returns strength {
@@ -97,12 +97,12 @@ spec fn has_best_of(queue: [Proposal], stretch: Span, current: Zoning, scale: Sc
 }
 
 // Of two boundaries the stronger is better, and of two that tie, the shallower.
-spec fn is_as_good(proposal: Proposal, strength: Int, edge: Int) -> Bool {
+spec fn is_as_good(proposal: Boundary, strength: Int, edge: Int) -> Bool {
   proposal.strength > strength or (proposal.strength == strength and proposal.edge <= edge)
 }
 
 // The best comes first, and no stretch is there twice.
-spec fn is_in_order(queue: [Proposal]) -> Bool {
+spec fn is_in_order(queue: [Boundary]) -> Bool {
   every at, later in queue {
     every earlier in queue[..at] {
       is_as_good(earlier, later.strength, later.edge) and earlier.stretch != later.stretch
@@ -110,38 +110,38 @@ spec fn is_in_order(queue: [Proposal]) -> Bool {
   }
 }
 
-spec fn is_open(current: Zoning, proposal: Proposal) -> Bool {
+spec fn is_open(current: Zoning, proposal: Boundary) -> Bool {
   current.is_undecided(proposal.stretch)
     and proposal.stretch.start < proposal.edge < proposal.stretch.end
     and current.has_room(proposal.edge, moved_from: none)
 }
 
 // The proposal under review, as she has shifted it.
-pub fn Review.current(self) -> Proposal? {
+pub fn Review.current(self) -> Boundary? {
   claim (result is none) == @queue.is_empty()
   claim if result is some(shown) {
     shown.stretch == @queue[0].stretch
-      and shown.edge == @queue[0].edge + @shift
+      and shown.edge == @queue[0].edge + @shifted_by
       and shown.strength == contrast.strength(@zoning.hole, @scale, shown.stretch, shown.edge)
   }
 
   first = try @queue.first()
-  @boundary(first.stretch, first.edge + @shift)
+  @boundary(first.stretch, first.edge + @shifted_by)
 }
 
 // Any boundary, weighed as a proposal would be.
-pub fn Review.boundary(self, stretch: Span, edge: Size) -> Proposal {
-  Proposal { stretch, edge, strength: contrast.strength(@zoning.hole, @scale, stretch, edge) }
+pub fn Review.boundary(self, stretch: Span, edge: Size) -> Boundary {
+  Boundary { stretch, edge, strength: contrast.strength(@zoning.hole, @scale, stretch, edge) }
 }
 
 pub fn Review.accept(edit self) {
   require not @queue.is_empty()
-  spec edge = (old @queue)[0].edge + old @shift
+  spec edge = (old @queue)[0].edge + old @shifted_by
   claim @zoning.has_set(old @zoning, edge, :accepted)
-  claim @shift == 0
+  claim @shifted_by == 0
 
-  @zoning.accept(@queue[0].edge + @shift)
-  (@queue, @shift) = (proposals(@zoning, @scale), 0)
+  @zoning.accept(@queue[0].edge + @shifted_by)
+  (@queue, @shifted_by) = (proposals(@zoning, @scale), 0)
 }
 
 // Refuses the boundary where it was proposed. If it were refused where she had shifted it, the
@@ -150,58 +150,58 @@ pub fn Review.refuse(edit self) {
   require not @queue.is_empty()
   spec edge = (old @queue)[0].edge
   claim @zoning.has_set(old @zoning, edge, :refused)
-  claim @shift == 0
+  claim @shifted_by == 0
 
   @zoning.refuse(@queue[0].edge)
-  (@queue, @shift) = (proposals(@zoning, @scale), 0)
+  (@queue, @shifted_by) = (proposals(@zoning, @scale), 0)
 }
 
 // Accepts a boundary of her own, whether or not it would be proposed.
 pub fn Review.place(edit self, edge: Size) {
   proved require @zoning.has_room(edge, moved_from: none)
-  claim @zoning.has_set(old @zoning, edge, :accepted) and @shift == 0
+  claim @zoning.has_set(old @zoning, edge, :accepted) and @shifted_by == 0
 
   @zoning.accept(edge)
-  (@queue, @shift) = (proposals(@zoning, @scale), 0)
+  (@queue, @shifted_by) = (proposals(@zoning, @scale), 0)
 }
 
 pub fn Review.take_out(edit self, edge: Size) {
   require @zoning.verdict(edge) is not none
-  claim @zoning.has_set(old @zoning, edge, none) and @shift == 0
+  claim @zoning.has_set(old @zoning, edge, none) and @shifted_by == 0
 
   @zoning.take_out(edge)
-  (@queue, @shift) = (proposals(@zoning, @scale), 0)
+  (@queue, @shifted_by) = (proposals(@zoning, @scale), 0)
 }
 
-pub fn Review.move_boundary(edit self, from: Size, to: Size) {
+pub fn Review.move(edit self, from: Size, to: Size) {
   require @zoning.verdict(from) == :accepted
     and to != from
     and @zoning.can_accept(to, moved_from: from)
-  claim @zoning.has_moved(old @zoning, from, to) and @shift == 0
+  claim @zoning.has_moved(old @zoning, from, to) and @shifted_by == 0
 
   @zoning.move(from, to)
-  (@queue, @shift) = (proposals(@zoning, @scale), 0)
+  (@queue, @shifted_by) = (proposals(@zoning, @scale), 0)
 }
 
 // Takes back the latest change, and returns it.
 pub fn Review.undo(edit self) -> Change? {
   claim if result is not none { (old @zoning).follows(@zoning) }
   claim result == (old @zoning.changes).last()
-  claim if result is none { identical(self, old self) } else { @shift == 0 }
+  claim if result is none { identical(self, old self) } else { @shifted_by == 0 }
 
   undone = try @zoning.undo()
-  (@queue, @shift) = (proposals(@zoning, @scale), 0)
+  (@queue, @shifted_by) = (proposals(@zoning, @scale), 0)
   undone
 }
 
-// Moves the proposal under review by one sample.
-pub fn Review.move(edit self, direction: Direction) {
+// Shifts the proposal under review by one sample.
+pub fn Review.shift(edit self, direction: Direction) {
   claim @zoning == old @zoning and @queue == old @queue
-  claim @shift == old @shift + if succeeds { direction.step } else { 0 }
+  claim @shifted_by == old @shifted_by + if succeeds { direction.step } else { 0 }
 
   // A shift only fails for one of these reasons, and gives the right one.
   claim if (old @queue).first() is some(proposal) {
-    target = proposal.edge + old @shift + direction.step
+    target = proposal.edge + old @shifted_by + direction.step
     if target == proposal.stretch.start or target == proposal.stretch.end {
       fails :end_of_stretch
     } else if @zoning.has_room(target, moved_from: none) {
@@ -214,13 +214,13 @@ pub fn Review.move(edit self, direction: Direction) {
   }
 
   first = @queue.first() else fail Obstacle.no_proposal
-  edge = first.edge + @shift + direction.step
+  edge = first.edge + @shifted_by + direction.step
   if not (first.stretch.start < edge < first.stretch.end) { fail Obstacle.end_of_stretch }
   if not @zoning.can_accept(edge) { fail Obstacle.too_thin }
-  @shift += direction.step
+  @shifted_by += direction.step
 }
 
-pub fn Review.unshift(edit self) { @shift = 0 }
+pub fn Review.unshift(edit self) { @shifted_by = 0 }
 
 // No boundary that's left, in any stretch, is stronger than the one that she's offered, or as
 // strong and shallower. So the queue is only empty when none that's left has any strength.
@@ -259,7 +259,7 @@ pub proof fn undo_is_exact(before: Review, after: Review) {
 }
 
 // Each review's best for a stretch is as good as the other's, so they're the same.
-proof fn is_proposed_in_both(one: Review, other: Review, proposal: Proposal) {
+proof fn is_proposed_in_both(one: Review, other: Review, proposal: Boundary) {
   require every edge: Size { one.zoning.verdict(edge) == other.zoning.verdict(edge) }
   require one.zoning.hole == other.zoning.hole
   require one.zoning.min_thickness == other.zoning.min_thickness
@@ -277,7 +277,7 @@ proof fn is_proposed_in_both(one: Review, other: Review, proposal: Proposal) {
   }
 }
 
-spec fn gets_worse(queue: [Proposal]) -> Bool {
+spec fn gets_worse(queue: [Boundary]) -> Bool {
   every later in 0..queue.size {
     every earlier in 0..later {
       not is_as_good(queue[later], queue[earlier].strength, queue[earlier].edge)
@@ -288,7 +288,7 @@ spec fn gets_worse(queue: [Proposal]) -> Bool {
 // Different stretches share no edge.
 proof fn has_no_ties(review: Review) { claim gets_worse(review.queue) }
 
-proof fn has_one_order(one: [Proposal], other: [Proposal]) {
+proof fn has_one_order(one: [Boundary], other: [Boundary]) {
   require gets_worse(one) and gets_worse(other)
   require every proposal in one { other.has(proposal) }
   require every proposal in other { one.has(proposal) }

@@ -14,7 +14,7 @@ test "accepting the strongest brings up the next, until the zones are uniform" {
   expect review.edges() == [8]
   review.accept()
   expect review.current() is none and review.zoning.edges(:accepted) == [4, 8]
-  expect review.move(:up) fails :no_proposal
+  expect review.shift(:up) fails :no_proposal
 }
 
 test "the queue has the strongest first, and then the shallowest" {
@@ -26,14 +26,14 @@ test "the queue has the strongest first, and then the shallowest" {
 
 test "a refused contact doesn't come back a sample away, or hide a weaker one" {
   var review = review_of(three_rocks, 100)
-  if each(false, true) { review.move(:down) }
+  if each(false, true) { review.shift(:down) }
   review.refuse()
   expect review.edges() == [8] and review.zoning.zones().size == 1
 }
 
 test "a shifted boundary is accepted where she put it" {
   var review = review_of(three_rocks)
-  review.move(:down)
+  review.shift(:down)
   expect review.current() is some(shifted)
     and shifted.edge == 5
     and shifted.strength < review.queue[0].strength
@@ -41,28 +41,28 @@ test "a shifted boundary is accepted where she put it" {
   expect review.zoning.edges(:accepted) == [5]
 
   // That leaves a hard sample among the soft ones, which is now the greatest contrast.
-  expect review.edges() == [3, 8] and review.shift == 0
+  expect review.edges() == [3, 8] and review.shifted_by == 0
 }
 
 test "a shift stops before a zone gets too thin" {
   var review = review_of(three_rocks, 300)
-  review.move(:up)
-  expect review.move(:up) fails :too_thin
+  review.shift(:up)
+  expect review.shift(:up) fails :too_thin
   expect review.current()?.edge == 3
 }
 
 test "a shift may come close to a refusal, but not onto it" {
   var review = review_of(three_rocks)
   review.refuse()
-  for _ in 0..3 { review.move(:up) }
-  expect review.move(:up) fails :end_of_stretch
+  for _ in 0..3 { review.shift(:up) }
+  expect review.shift(:up) fails :end_of_stretch
 }
 
 test "a contact in lost core is proposed at its top, and one shift crosses the loss" {
   var review = Review.new(Zoning.new(core_from("0,3,3,10,,\n8,11,3,50,,\n"), 200))
   expect review.edges() == [1]
-  review.move(:down)
-  expect review.current() == Proposal { ..review.queue[0], edge: 2 }
+  review.shift(:down)
+  expect review.current() == Boundary { ..review.queue[0], edge: 2 }
 }
 
 test "undo brings the proposal back" {
@@ -155,11 +155,11 @@ fn Review.try_change(edit self, step: Step, verdicts: [Verdict?]) -> Change? {
       fits = slow_fits(@zoning, accepted.filter(other => other != from) + [to])
       expect @zoning.can_accept(to, moved_from: from) == fits
       if not fits { return none }
-      @move_boundary(from, to)
+      @move(from, to)
       Change { edge: to, was: verdicts[to], now: :accepted, moved_from: from }
     }
     :shift(direction) => {
-      @move(direction) catch _ {}
+      @shift(direction) catch _ {}
       none
     }
     :undo => panic("an undo isn't a change")
@@ -172,7 +172,7 @@ test "whatever she does, she's offered the strongest, and the zones are the ones
   steps: List<Step>,
 ) {
   start = Zoning.new(core_of(pieces), min_thickness) catch zoning.HoleTooShort(_) { return }
-  var review = Review.new(start), made = List<Change>(), queues = List<List<Proposal>>()
+  var review = Review.new(start), made = List<Change>(), queues = List<List<Boundary>>()
   for step in steps {
     queue = review.queue
     if step is :undo {

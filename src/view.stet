@@ -3,7 +3,7 @@ import extra/term_ui as ui
 import extra/tui { Style }
 import ./app { App }
 import ./chart
-import ./contrast { Proposal, Strength }
+import ./contrast { Boundary, Strength }
 import ./key_list { KeyList }
 import ./log_table
 import ./overview
@@ -171,7 +171,7 @@ fn title(current: Zoning) -> Text {
   " Where the Rock Changes   {extent} m   {zones}   minimum {meters(current.min_thickness)} m"
 }
 
-fn chart_page(state: App, boundary: Proposal) {
+fn chart_page(state: App, boundary: Boundary) {
   text = caption(state, boundary)
   ui.canvas(
     (edit frame) => chart.draw(edit frame, state.review.zoning.hole, boundary, state.zoom, text)
@@ -179,12 +179,12 @@ fn chart_page(state: App, boundary: Proposal) {
   ui.label(if state.mode is :proposals { queue_text(state.review) } else { "" })
 }
 
-fn caption(state: App, boundary: Proposal) -> Text {
+fn caption(state: App, boundary: Boundary) -> Text {
   current = state.review.zoning
   depth = depth_text(current.hole, boundary.edge)
   strength = "Strength {percent(boundary.strength)}"
   match (state.mode, current.verdict(boundary.edge)) {
-    (:proposals, _) => "Boundary at {depth}?  {strength}{shift_text(state.review.shift)}"
+    (:proposals, _) => "Boundary at {depth}?  {strength}{shift_text(state.review.shifted_by)}"
     (:cursor(_), none) => "Place a boundary at {depth}?  {strength}"
     (:cursor(_), some(:accepted)) => "Accepted boundary at {depth}  {strength}"
     (:cursor(_), some(:refused)) => "Refused boundary at {depth}  {strength}"
