@@ -140,8 +140,7 @@ pub fn Review.accept(edit self) {
   claim @zoning.has_set(old @zoning, edge, :accepted)
   claim @shifted_by == 0
 
-  @zoning.accept(@queue[0].edge + @shifted_by)
-  (@queue, @shifted_by) = (proposals(@zoning, @scale), 0)
+  @place(@queue[0].edge + @shifted_by)
 }
 
 // Refuses the boundary where it was proposed. If it were refused where she had shifted it, the
@@ -152,25 +151,22 @@ pub fn Review.refuse(edit self) {
   claim @zoning.has_set(old @zoning, edge, :refused)
   claim @shifted_by == 0
 
-  @zoning.refuse(@queue[0].edge)
-  (@queue, @shifted_by) = (proposals(@zoning, @scale), 0)
+  @apply(:refuse(@queue[0].edge))
 }
 
-// Accepts a boundary of her own, whether or not it would be proposed.
+// Accepts a boundary at this edge, whether or not it was proposed.
 pub fn Review.place(edit self, edge: Size) {
   proved require @zoning.has_room(edge, moved_from: none)
   claim @zoning.has_set(old @zoning, edge, :accepted) and @shifted_by == 0
 
-  @zoning.accept(edge)
-  (@queue, @shifted_by) = (proposals(@zoning, @scale), 0)
+  @apply(:accept(edge))
 }
 
 pub fn Review.take_out(edit self, edge: Size) {
   require @zoning.verdict(edge) is not none
   claim @zoning.has_set(old @zoning, edge, none) and @shifted_by == 0
 
-  @zoning.take_out(edge)
-  (@queue, @shifted_by) = (proposals(@zoning, @scale), 0)
+  @apply(:take_out(edge))
 }
 
 pub fn Review.move(edit self, from: Size, to: Size) {
@@ -179,8 +175,7 @@ pub fn Review.move(edit self, from: Size, to: Size) {
     and @zoning.can_accept(to, moved_from: from)
   claim @zoning.has_moved(old @zoning, from, to) and @shifted_by == 0
 
-  @zoning.move(from, to)
-  (@queue, @shifted_by) = (proposals(@zoning, @scale), 0)
+  @apply(:move(from, to))
 }
 
 // Takes back the latest change, and returns it.
@@ -189,9 +184,33 @@ pub fn Review.undo(edit self) -> Change? {
   claim result == (old @zoning.changes).last()
   claim if result is none { identical(self, old self) } else { @shifted_by == 0 }
 
-  undone = try @zoning.undo()
-  (@queue, @shifted_by) = (proposals(@zoning, @scale), 0)
+  undone = try @zoning.changes.last()
+  @apply(:undo)
   undone
+}
+
+type Action = accept(Size) | refuse(Size) | take_out(Size) | move(from: Size, to: Size) | undo
+
+// The zoning only changes here, since the queue has to be worked out again each time.
+fn Review.apply(edit self, action: Action) {
+  proved require match action {
+    :accept(edge) => @zoning.has_room(edge, moved_from: none)
+    :refuse(edge) => @queue.first()?.edge == edge
+    :take_out(edge) => @zoning.verdict(edge) is not none
+    :move(from, to) =>
+      @zoning.verdict(from) == :accepted and to != from and @zoning.has_room(to, moved_from: from)
+    :undo => true
+  }
+
+  match action {
+    :accept(edge) => @zoning.accept(edge)
+    :refuse(edge) => @zoning.refuse(edge)
+    :take_out(edge) => @zoning.take_out(edge)
+    :move(from, to) => @zoning.move(from, to)
+    :undo => _ = @zoning.undo()
+  }
+
+  (@queue, @shifted_by) = (proposals(@zoning, @scale), 0)
 }
 
 // Shifts the proposal under review by one sample.
