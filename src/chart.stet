@@ -17,10 +17,26 @@ pub table color(measure: Measure) -> Color {
 
 // The headings, the boundary and the two sides' averages.
 const fixed_rows = 4
-const recovery_width = 9
+
+// The depths, the recovery and the first measure are this far apart.
+const gap = 2
+const recovery_width = gap + "100.0%".size
+
 const eighths: [Str] = ["", "▏", "▎", "▍", "▌", "▋", "▊", "▉"]
 
 type Line { row: Int, label: Text, span: Span, is_summary: Bool = false }
+
+// From the left there are the lines' labels, their recovery, and a column for each measure.
+type Layout { label_width: Size, columns: List<Column> }
+
+// `readings` has one for each line.
+type Column {
+  measure: Measure,
+  left: Int,
+  readings: List<Text>,
+  reading_width: Size,
+  bar_width: Size,
+}
 
 pub fn draw(edit frame: Frame, hole: Core, boundary: Boundary, zoom: Zoom, caption: Str) {
   if frame.rows < fixed_rows { return draw_boundary(edit frame, 0, caption) }
@@ -83,57 +99,43 @@ fn put_marking_cut(edit frame: Frame, left: Int, row: Int, text: Str, style: Sty
 }
 
 fn draw_lines(edit frame: Frame, hole: Core, lines: [Line]) {
-  label_width = widest(lines.map(line => line.label))
-  frame.put(0, 0, "Depth m".pad_start(label_width) + "Recov.".pad_start(recovery_width - 1), Style {
-    bold: true,
-  })
-
+  layout = Layout.new(hole, lines, frame.columns)
+  draw_headings(edit frame, layout)
   for line in lines {
-    recovery = if hole.recovered(line.span) == 0 {
-      "lost"
-    } else {
-      "{report.recovery_percent(hole, line.span)}%"
-    }
-
-    is_whole = hole.recovered(line.span) == hole.thickness(line.span)
-    put_marking_cut(edit frame, 0, line.row, line.label.pad_start(label_width), Style {
-      bold: line.is_summary,
-    })
-
-    put_marking_cut(
-      edit frame,
-      label_width,
-      line.row,
-      recovery.pad_start(recovery_width - 1),
-      Style { dim: is_whole },
-    )
+    put_marking_cut(edit frame, 0, line.row, line.label.pad_start(layout.label_width), line.style())
+    draw_recovery(edit frame, hole, line, layout.label_width)
   }
 
-  // The headings and the numbers get their room first, and the bars share what's left.
-  values = Measure.all.map(
-    measure => lines.map(line => report.reading_text(hole.average(line.span, measure), measure))
-  )
-  var left = label_width + recovery_width + 1
-  value_widths = values.map(texts => widest(texts))
-  bar_width = widest_bar(frame.columns - left, value_widths)
-  for index, measure in Measure.all {
-    value_width = value_widths[index]
-    frame.put(left, 0, measure.title, Style { color: color(measure), bold: true })
-    for at, line in lines {
-      put_marking_cut(edit frame, left, line.row, values[index][at].pad_start(value_width), Style {
-        bold: line.is_summary,
-      })
-    }
-
-    draw_bars(edit frame, hole, lines, measure, left + value_width + 1, bar_width)
-    left += column_width(measure, value_width, bar_width)
+  for column in layout.columns {
+    draw_readings(edit frame, lines, column)
+    draw_bars(edit frame, hole, lines, column)
   }
 }
 
+fn Line.style(self) -> Style { Style { bold: @is_summary } }
+
+// The headings and the numbers get their room first, and the bars share what's left.
+fn Layout.new(hole: Core, lines: [Line], width: Size) -> Layout {
+  label_width = widest(lines.map(line => line.label))
+  readings = Measure.all.map(
+    measure => lines.map(line => report.reading_text(hole.average(line.span, measure), measure))
+  )
+  reading_widths = readings.map(texts => widest(texts))
+  var left = label_width + recovery_width + gap, columns = List<Column>()
+  bar_width = widest_bar(width - left, reading_widths)
+  for at, texts in take readings {
+    (measure, reading_width) = (Measure.all[at], reading_widths[at])
+    columns.push(Column { measure, left, readings: texts, reading_width, bar_width })
+    left += column_width(measure, reading_width, bar_width)
+  }
+
+  Layout { label_width, columns }
+}
+
 // The widest that the bars can be if all the measures' columns are to fit in `room`.
-fn widest_bar(room: Int, value_widths: [Size]) -> Size {
+fn widest_bar(room: Int, reading_widths: [Size]) -> Size {
   for width in reverse 1..=room / Measure.all.size {
-    needed = Measure.all.sum(measure => column_width(measure, value_widths[Int(measure)], width))
+    needed = Measure.all.sum(measure => column_width(measure, reading_widths[Int(measure)], width))
     if needed <= room { return width }
   }
 
@@ -141,19 +143,36 @@ fn widest_bar(room: Int, value_widths: [Size]) -> Size {
 }
 
 // A column holds its heading, or a number and its bar, and then a space.
-fn column_width(measure: Measure, value_width: Size, bar_width: Size) -> Int {
-  max(measure.title.char_count(), value_width + 1 + bar_width) + 1
+fn column_width(measure: Measure, reading_width: Size, bar_width: Size) -> Int {
+  max(measure.title.char_count(), reading_width + 1 + bar_width) + 1
+}
+
+fn draw_headings(edit frame: Frame, layout: Layout) {
+  first_two = "Depth m".pad_start(layout.label_width) + "Recov.".pad_start(recovery_width)
+  frame.put(0, 0, first_two, Style { bold: true })
+  for column in layout.columns {
+    style = Style { color: color(column.measure), bold: true }
+    frame.put(column.left, 0, column.measure.title, style)
+  }
+}
+
+fn draw_recovery(edit frame: Frame, hole: Core, line: Line, left: Int) {
+  recovered = hole.recovered(line.span)
+  text = if recovered == 0 { "lost" } else { "{report.recovery_percent(hole, line.span)}%" }
+  style = Style { dim: recovered == hole.thickness(line.span) }
+  put_marking_cut(edit frame, left, line.row, text.pad_start(recovery_width), style)
+}
+
+fn draw_readings(edit frame: Frame, lines: [Line], column: Column) {
+  for at, line in lines {
+    text = column.readings[at].pad_start(column.reading_width)
+    put_marking_cut(edit frame, column.left, line.row, text, line.style())
+  }
 }
 
 // Bars start from zero, and the highest reading in view fills the width. Only a zero has no bar.
-fn draw_bars(
-  edit frame: Frame,
-  hole: Core,
-  lines: [Line],
-  measure: Measure,
-  left: Int,
-  width: Size,
-) {
+fn draw_bars(edit frame: Frame, hole: Core, lines: [Line], column: Column) {
+  (measure, width) = (column.measure, column.bar_width)
   highest = lines.filter_map(line => hole.average(line.span, measure)?.units).max() else return
   if highest == 0 { return }
   for line in lines {
@@ -161,7 +180,7 @@ fn draw_bars(
     length =
       value.units.mul_div(width * 8, highest, :up) else panic("no bar is wider than its track")
     bar = "█".repeat(length / 8) + eighths[length % 8]
-    frame.put(left, line.row, bar, Style {
+    frame.put(column.left + column.reading_width + 1, line.row, bar, Style {
       color: if line.is_summary { :usual } else { color(measure) },
     })
   }
