@@ -10,7 +10,7 @@ const too_thin = "That would make a zone thinner than 2.00 m."
 
 // Each zone's depths and hardness, as they would be printed.
 fn Desk.zones(self) -> Text {
-  lines = plain_lines(report.as_table(@state.review.zoning))
+  lines = plain_lines(report.printed_log(@state.review.zoning))
   lines[1..lines.size - 1]
     .map(line => {
       cells = line.words().list()
@@ -285,7 +285,7 @@ fn Notebook.check(self, desk: Desk, hole: Model) {
   }
 
   zones = hole.zones(@boundaries(none).filter(depth => not @is_end(depth)))
-  printed = plain_lines(report.as_table(desk.state.review.zoning))
+  printed = plain_lines(report.printed_log(desk.state.review.zoning))
   for at, (top, bottom) in zones {
     expect printed[at + 1] == "{at + 1} {hole.shown_row(top, bottom)}"
     expect bottom - top >= @min_thickness

@@ -56,10 +56,10 @@ fn run(options: Options) -> u8 {
   }
 
   // The log is printed after every review.
-  claim before report.as_table(_) { review_on_screen returned _ }
+  claim before report.printed_log(_) { review_on_screen returned _ }
   claim after review_on_screen(_) returned _ { Console.print called }
   claim before Console.print(text) {
-    any report.as_table(_) returned log { text == log.trim_end() }
+    any report.printed_log(_) returned log { text == log.trim_end() }
   }
 
   // Printing can wait for a terminal that's gone, so nothing is printed while a save is owed.
@@ -83,11 +83,11 @@ fn run(options: Options) -> u8 {
   }
 
   // What's saved is the log of the zones that she left on the screen, and that are printed.
-  claim every report.as_csv(saved) returned _ {
-    every report.as_table(printed) returned _ { saved == printed }
+  claim every report.saved_log(saved) returned _ {
+    every report.printed_log(printed) returned _ { saved == printed }
   }
 
-  claim before report.as_csv(saved) {
+  claim before report.saved_log(saved) {
     any review_on_screen(last_shown) returned _ { saved == last_shown.review.zoning }
   }
 
@@ -99,7 +99,7 @@ fn run(options: Options) -> u8 {
       } else {
         path == out.path()
       })
-      and any report.as_csv(_) returned log { bytes == log }
+      and any report.saved_log(_) returned log { bytes == log }
   }
 
   var state = opening_state(options)
@@ -114,19 +114,19 @@ fn run(options: Options) -> u8 {
     if ended is :interrupted
         and options.out is some(out)
         and state.review.zoning.zones() != opening_zones {
-      save = save_unfinished(out, report.as_csv(state.review.zoning))
+      save = save_unfinished(out, report.saved_log(state.review.zoning))
     }
 
     ended
   })
 
   if ending is :quit and options.out is some(out) {
-    save = save_finished(out, report.as_csv(state.review.zoning))
+    save = save_finished(out, report.saved_log(state.review.zoning))
   }
 
   // The log is printed however the review ended, so that neither Ctrl-C nor a failed save loses her
   // decisions.
-  Console.print(report.as_table(state.review.zoning).trim_end())
+  Console.print(report.printed_log(state.review.zoning).trim_end())
   if save.message() is some(message) { Log.line("rocklog: {message}") }
   exit_code(ending, save)
 }

@@ -43,7 +43,7 @@ fn extent(name: Str, hole: Core, span: Span) -> List<Text> {
 }
 
 // The printed log, which is a table and then any cautions about its averages.
-pub fn as_table(zoning: Zoning) -> Text {
+pub fn printed_log(zoning: Zoning) -> Text {
   claim any unicode.format_table(rows, _) returned text {
     result == text + cautions(zoning)
       and log_rules.is_printed_log(rows, zoning.zones(), zoning.hole.samples)
@@ -86,7 +86,7 @@ fn caution(name: Str, hole: Core, span: Span, measure: Measure) -> Text {
   "{name}: the {measure.name} average rests on only {meters(measured)} of {meters(length)} m.\n"
 }
 
-pub fn as_csv(zoning: Zoning) -> Text {
+pub fn saved_log(zoning: Zoning) -> Text {
   claim csv.is_written_table(result, saved_rows(zoning), ',', true)
 
   rows = saved_rows(zoning)

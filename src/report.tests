@@ -10,7 +10,7 @@ fn three_zones() -> Zoning {
 }
 
 test "the log lists each zone with its averages and recovery" {
-  expect as_table(three_zones()).lines() == [
+  expect printed_log(three_zones()).lines() == [
     "Zone  From m   To m  Length m  Recovered m     %  Hardness  Fractures  Copper",
     "   1    1.00   5.00      4.00         3.50  87.5      20.0        2.0   0.500",
     "   2    5.00   7.00      2.00         0.00   0.0         -          -       -",
@@ -21,7 +21,7 @@ test "the log lists each zone with its averages and recovery" {
 }
 
 test "the CSV has the same zones, with blanks for what wasn't measured" {
-  expect as_csv(three_zones()).lines() == [
+  expect saved_log(three_zones()).lines() == [
     "zone,from_m,to_m,length_m,recovered_m,recovered_percent,hardness,fractures,copper,"
       + "hardness_measured_m,fractures_measured_m,copper_measured_m",
     "1,1.00,5.00,4.00,3.50,87.5,20.000000,2.000000,0.500000,4.00,4.00,3.00",
@@ -49,5 +49,6 @@ test "half of a row is judged to the centimeter, at any depth" {
     ("46116860184273879.04", "92233720368547758.07", false),
   )
   hole = core_from("0,{measured},0.01,,,0\n{measured},{length},0,,,\n")
-  expect as_table(Zoning.new(hole, 1)).contains("only {measured} of {length} m.") == is_under_half
+  expect printed_log(Zoning.new(hole, 1)).contains("only {measured} of {length} m.")
+    == is_under_half
 }
