@@ -13,6 +13,15 @@ const margins = 3
 
 // Returns the zone that's selected after any key.
 pub fn show(shown: Review, selected: Size, screen_width: Size) -> Size {
+  // The table has as many rows as there are zones, and a zone's cells are only worked out under its
+  // own number. Where they're drawn is only tested.
+  spec current = shown.zoning
+  claim before ui.table_list(count: rows) { rows == current.zones().size }
+  claim before report.cells(name, source, span) {
+    source.samples == current.hole.samples
+      and any at, zone in current.zones() { name == decimal(at + 1) and span == zone }
+  }
+
   hole = shown.zoning.hole
   zones = shown.zoning.zones()
   waiting = shown.queue.size

@@ -220,13 +220,7 @@ fn percent(strength: Strength) -> Text {
 }
 
 fn log_page(edit state: App, width: Size) {
-  // The table has a row for each zone, and the row with a zone's number has that zone's cells.
-  spec current = old state.review.zoning
-  claim before ui.table_list(count: rows) { rows == current.zones().size }
-  claim before report.cells(name, source, span) {
-    source.samples == current.hole.samples
-      and any at, zone in current.zones() { name == decimal(at + 1) and span == zone }
-  }
+  claim before log_table.show(shown, _, _) { identical(shown, old state.review) }
 
   state.selected_zone = log_table.show(state.review, state.selected_zone, width)
 }
