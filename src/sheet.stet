@@ -117,7 +117,7 @@ fn is_blank_row(cells: [Text]) -> Bool { cells.all(text => text.is_blank()) }
 fn check_cells(reader: csv.Reader, header_size: Size) {
   line = reader.line
   for text in reader.row {
-    has_line_break = text.has('\n') or text.has('\r')
+    has_line_break = text.bytes.any(byte => byte is '\n' | '\r')
     if has_line_break and text.count(",") >= header_size - 1 {
       fail Unreadable { line, problem: :hidden_row }
     }
