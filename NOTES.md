@@ -41,12 +41,13 @@
 - A shift may come closer to a refusal than the minimum, but can't reach or pass it.
 - A shift only lasts if it's accepted. Refusing a shifted proposal refuses it at the depth where it was proposed, so the depth on the screen may be offered next, and `u` brings a proposal back unshifted.
 - Carrying a boundary onto another, or onto an end of the hole, counts as making a zone too thin.
+- Accepting a depth that's accepted already isn't a change, and nor is putting a boundary down where it was. An undo or a shift that can't be done leaves the review as it was.
 - A refusal that was replaced only comes back by `u`, and not when its boundary is moved away or taken out.
 
 ### Keys and the screen
 - Keys that are pressed in a small window are dropped until the review has been redrawn. That includes Ctrl-Z, which is also dropped while a depth is being asked for, and while a boundary is being carried.
 - Esc and a key that follows at once are two keys. So Alt and a letter act as Esc and that letter.
-- A typed depth goes by its value, so `3.`, `.5` and `103.500` will do. Pasted text is dropped. The answer may be of any length, and its end stays in view. The message about a wrong one stays until the question closes.
+- A typed depth has to be in the hole and in whole centimeters, and goes by its value, so `3.`, `.5` and `103.500` will do. Of two places that are equally near, the cursor goes to the shallower. Pasted text is dropped. The answer may be of any length, and its end stays in view. The message about a wrong one stays until the question closes.
 - From the log, `u` returns to the cursor if there is one, or else to any proposals.
 - The log on the screen chooses its columns by all of its zones, so scrolling doesn't change them. If it's still too wide, its averages are cut before its depths.
 - At every allowed size, a space at least separates the headings. A number, or a heading of the log, that doesn't fit on the screen ends in an ellipsis, and so does any row of the chart that can't show all of its numbers in full. The printed and saved logs are never cut.

@@ -8,6 +8,9 @@ import ./model { Drilling, Model }
 
 with main
 
+const example: [u8] = embed "../example.csv"
+const readme: [u8] = embed "../README.md"
+
 const second_zone =
   "   2    2.00  6.00      4.00         4.00  100.0      50.0          -       -\n"
 
@@ -90,6 +93,16 @@ fn check_chart(screen: Str, hole: Model, boundary: Int) {
   }
 
   expect sides.size == 2 and sides[0].1 == boundary and sides[1].0 == boundary
+}
+
+test "README.md's example runs as it's shown" {
+  keys: List<Str> = ["aa", "aaaaqq"]
+  screens = review_with(example.utf8_lossy(), "--min-thickness 3 --out zones.csv", keys)
+  printed = plain_lines(Stdout.out.utf8_lossy()).last_items(8).join("\n")
+  saved = Fs.files["zones.csv"].utf8_lossy().lines().join("\n")
+  shown = plain_lines(readme.utf8_lossy()).join("\n")
+  expect shown.contains("```\n{screens[1]}\n```")
+  expect shown.contains("Copper\n{printed}\n\n") and shown.contains("\n\n{saved}\n\n")
 }
 
 // The minimum thickness
