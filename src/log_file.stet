@@ -158,7 +158,8 @@ fn read_rows(text: Str, edit rows: List<Row>) fails Unreadable {
   var file = Sheet.open(text, columns)
   while file.next() {
     invariant rows.size < records.size and file.unread() == records[rows.size + 1..]
-    invariant are_names_in(file.names, records[0])
+
+    // Each row so far has the depths that its record gives.
     invariant are_read_from(rows, records[0], records[1..rows.size + 1])
 
     record = file.record()

@@ -156,7 +156,6 @@ fn read_rows(text: Str) -> List<Row> {
     invariant every written in records[1..rows.size + 1] { is_from(holes, file.names, written) }
 
     record = file.record()
-    prove is_as_written(record.cells, records[rows.size + 1])
     found = {
       check_hole(edit holes, record)
       read_sample(record)

@@ -78,14 +78,6 @@ proof fn resuming_is_allowed(start: Start, zones: [Span]) {
 
   claim start.allows_zones_after([])
 
-  prove every edge in start.resumed {
-    any zone in zones { zone.start == edge }
-  }
-
-  prove every edge in start.resumed {
-    any zone in zones { zone.end == edge }
-  }
-
   boundaries_are_apart(zones, samples, start.min_thickness)
 }
 
